@@ -1,0 +1,66 @@
+// When she works, and so what time off costs.
+import ./hours { Hours }
+import ./leave { Day, Half, Leave, date_of }
+
+pub type HalfDayHours = Hours where 0 <= it <= 12
+pub data Workday { morning: HalfDayHours = 0, afternoon: HalfDayHours = 0 }
+
+pub data Schedule {
+  week: [Workday; 7],  // from Monday
+  holidays: Map<Day, Text> = Map(),
+}
+
+pub fn Schedule.workday(self, day: Day) -> Workday { @week[date_of(day).weekday() - 1] }
+
+// Returns the hours that she's due to work in this half of the day.
+pub fn Schedule.hours(self, day: Day, half: Half) -> HalfDayHours {
+  claim if @holidays.has(day) { result == 0 }
+
+  if @holidays.has(day) { return 0 }
+  match half {
+    :morning => @workday(day).morning
+    :afternoon => @workday(day).afternoon
+  }
+}
+
+pub type DayHours = Hours where 0 <= it <= 24
+
+// Returns the scheduled hours that this leave takes out of one day.
+pub fn Schedule.price_on(self, leave: Leave, day: Day) -> DayHours {
+  // Holidays and days that she doesn't work are free, and so are days outside the leave.
+  claim if @holidays.has(day) or @workday(day) == Workday {} { result == 0 }
+  claim if day < leave.first or day > leave.last { result == 0 }
+
+  // Any other day costs its usual hours, less a half that she still works.
+  claim if leave.first <= day <= leave.last and not @holidays.has(day) {
+    result
+      == (if day == leave.first and leave.starts_at_midday { 0 } else { @workday(day).morning })
+        + (if day == leave.last and leave.ends_at_midday { 0 } else { @workday(day).afternoon })
+  }
+
+  morning: Hours = if leave.includes(day, :morning) { @hours(day, :morning) } else { 0 }
+  afternoon: Hours = if leave.includes(day, :afternoon) { @hours(day, :afternoon) } else { 0 }
+  morning + afternoon
+}
+
+// The price of the leave's days before `end`, in hundredths of an hour.
+spec fn price_before(schedule: Schedule, leave: Leave, end: Int) -> Int {
+  claim result >= 0
+  decreases max(end - leave.first, 0)
+
+  if end <= leave.first or end > leave.last + 1 { return 0 }
+  price_before(schedule, leave, end - 1) + schedule.price_on(leave, end - 1).units
+}
+
+pub fn Schedule.price(self, leave: Leave) -> Hours {
+  claim result.units == price_before(self, leave, leave.last + 1)
+
+  var total: Hours = 0
+  for day in leave.first..leave.last + 1 {
+    invariant total.units == price_before(self, leave, day)
+
+    total += @price_on(leave, day)
+  }
+
+  total
+}
