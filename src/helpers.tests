@@ -1,5 +1,8 @@
 // What the tests of several modules share.
 import time
+import ./account { Account }
+import ./balance { Balance, Policy }
+import ./hours { Amount }
 import ./leave { Day, Leave }
 import ./schedule { Schedule, Workday }
 
@@ -16,5 +19,22 @@ pub fn usual_schedule() -> Schedule {
   Schedule {
     week: [full, full, full, full, Workday { morning: 4 }, Workday {}, Workday {}],
     holidays: Map.of_pairs([(day("2027-02-15"), "Presidents' Day")]),
+  }
+}
+
+// An account as of 1 January 2027. It earns 10 hours a month up to 100, and its carryover expires
+// after 31 March.
+pub fn account_with(
+  carryover: Amount,
+  current: Amount,
+  take approved: List<Leave> = [],
+) -> Account {
+  Account {
+    name: "Maya",
+    schedule: usual_schedule(),
+    policy: Policy { monthly_hours: 10, cap: 100, expiry_month: 3, expiry_day: 31 },
+    as_of: day("2027-01-01"),
+    opening: Balance { carryover, current },
+    approved,
   }
 }

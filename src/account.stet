@@ -1,0 +1,113 @@
+// Her leave account, and its projection through the days to come.
+import ./balance { Balance, Policy }
+import ./hours { Hours }
+import ./leave { Day, Half, Leave, date_of, last_calendar_day }
+import ./schedule { DayHours, Schedule }
+
+pub data Account {
+  name: Text,
+  schedule: Schedule,
+  policy: Policy,
+  // `opening` is her balance on the morning of `as_of`, so earlier leave is already paid for.
+  as_of: Day,
+  opening: Balance,
+  approved: List<Leave> = [],
+} where opening.carryover == 0 or not policy.is_past_expiry(date_of(as_of))
+
+pub fn Account.is_approved(self, day: Day, half: Half) -> Bool {
+  @approved.any(vacation => vacation.includes(day, half))
+}
+
+fn Account.is_off(self, request: Leave?, day: Day, half: Half) -> Bool {
+  @is_approved(day, half) or (request is some(leave) and leave.includes(day, half))
+}
+
+// Returns the leave that a day takes. A half day is paid for once, however many vacations have it.
+pub fn Account.hours_off(self, request: Leave?, day: Day) -> DayHours {
+  claim result <= @schedule.hours(day, :morning) + @schedule.hours(day, :afternoon)
+  claim if request is some(leave) { result >= @schedule.price_on(leave, day) }
+  claim every vacation in @approved { result >= @schedule.price_on(vacation, day) }
+
+  var total: Hours = 0
+  if @is_off(request, day, :morning) { total += @schedule.hours(day, :morning) }
+  if @is_off(request, day, :afternoon) { total += @schedule.hours(day, :afternoon) }
+  total
+}
+
+// Her balance on the morning of a day, if she takes the request and her approved vacations.
+pub spec fn balance_on(account: Account, request: Leave?, day: Day) -> Balance {
+  decreases max(day - account.as_of, 0)
+
+  if day <= account.as_of { return account.opening }
+  balance_on(account, request, day - 1)
+    .after_spending(account.hours_off(request, day - 1))
+    .on_morning_of(account.policy, date_of(day))
+}
+
+pub spec fn is_short_on(account: Account, request: Leave?, day: Day) -> Bool {
+  account.hours_off(request, day) > balance_on(account, request, day).total()
+}
+
+// No day, however far ahead, takes more hours than she has that morning.
+pub spec fn is_covered(account: Account, request: Leave?) -> Bool {
+  every day in account.as_of..=last_calendar_day { not is_short_on(account, request, day) }
+}
+
+// Whatever leave she takes, she has no carryover to spend after its expiry.
+pub proof fn expired_hours_are_gone(account: Account, request: Leave?, day: Day) {
+  require day >= account.as_of, account.policy.is_past_expiry(date_of(day))
+  claim balance_on(account, request, day).carryover == 0
+}
+
+// A point that a projection has reached, from which it can go on.
+pub data Morning { day: Day, balance: Balance }
+
+pub fn Account.first_morning(self) -> Morning { Morning { day: @as_of, balance: @opening } }
+
+pub spec fn is_projected(account: Account, request: Leave?, morning: Morning) -> Bool {
+  morning.day >= account.as_of and morning.balance == balance_on(account, request, morning.day)
+}
+
+// Projects from `start` to the morning of `end`, but stops at a day that she can't pay for.
+pub fn Account.project(self, request: Leave?, start: Morning, end: Day) -> Morning {
+  proved require is_projected(self, request, start) and start.day <= end
+  claim is_projected(self, request, result) and start.day <= result.day <= end
+  claim every day in start.day..result.day { not is_short_on(self, request, day) }
+  claim result.day == end or is_short_on(self, request, result.day)
+
+  var balance = start.balance
+  for day in start.day..end {
+    invariant balance == balance_on(self, request, day)
+    invariant every earlier in start.day..day { not is_short_on(self, request, earlier) }
+
+    hours = @hours_off(request, day)
+    if hours > balance.total() { return Morning { day, balance } }
+    balance = balance.after_spending(hours).on_morning_of(@policy, date_of(day + 1))
+  }
+
+  Morning { day: end, balance }
+}
+
+// Returns a day, `from` or later, after which she has no leave planned.
+pub fn Account.end_of_plans(self, request: Leave?, from: Day) -> Day {
+  claim result >= from and every vacation in @approved { vacation.last <= result }
+  claim if request is some(leave) { leave.last <= result }
+
+  var end = max(from, request?.last else from)
+  for vacation in @approved { end = max(end, vacation.last) }
+  end
+}
+
+// Returns the first day from `start` on that she can't pay for.
+pub fn Account.first_short_day(self, request: Leave?, start: Morning) -> Day? {
+  proved require is_projected(self, request, start)
+  claim match result {
+    some(short) => short >= start.day
+      and is_short_on(self, request, short)
+      and every day in start.day..short { not is_short_on(self, request, day) }
+    none => every day in start.day..=last_calendar_day { not is_short_on(self, request, day) }
+  }
+
+  reached = @project(request, start, @end_of_plans(request, start.day))
+  if @hours_off(request, reached.day) > reached.balance.total() { reached.day } else { none }
+}
