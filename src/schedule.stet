@@ -64,3 +64,17 @@ pub fn Schedule.price(self, leave: Leave) -> Hours {
 
   total
 }
+
+pub spec fn takes_hours(schedule: Schedule, leave: Leave) -> Bool {
+  any day in leave.first..=leave.last { schedule.price_on(leave, day) > 0 }
+}
+
+pub fn Schedule.has_work_in(self, leave: Leave) -> Bool {
+  claim result == takes_hours(self, leave)
+
+  for day in leave.first..leave.last + 1 {
+    if @price_on(leave, day) > 0 { return true }
+  }
+
+  false
+}
