@@ -111,3 +111,12 @@ pub fn Account.first_short_day(self, request: Leave?, start: Morning) -> Day? {
   reached = @project(request, start, @end_of_plans(request, start.day))
   if @hours_off(request, reached.day) > reached.balance.total() { reached.day } else { none }
 }
+
+// A request changes nothing before it begins.
+pub proof fn earlier_days_are_unchanged(account: Account, request: Leave, day: Day) {
+  require day <= request.first
+  claim balance_on(account, request, day) == balance_on(account, none, day)
+  decreases max(day - account.as_of, 0)
+
+  if day > account.as_of { earlier_days_are_unchanged(account, request, day - 1) }
+}

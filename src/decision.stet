@@ -1,5 +1,7 @@
-// Whether a request can be submitted.
-import ./account { Account, balance_on, is_covered }
+// Whether a request can be submitted, and if not, when it could be.
+import ./account {
+  Account, Morning, balance_on, earlier_days_are_unchanged, is_covered, is_projected, is_short_on,
+}
 import ./leave { Day, Leave }
 import ./schedule { takes_hours }
 
@@ -91,4 +93,53 @@ pub proof fn no_vacation_is_left_unpaid(account: Account, request: Leave, today:
   }
 
   claim account.schedule.price_on(request, day) <= balance_on(account, request, day).total()
+}
+
+// Some breaks are never covered, so the search for a later week stops after five years.
+pub const weeks_searched = 260
+
+pub spec fn fits_later(account: Account, request: Leave, today: Day, weeks: u16) -> Bool {
+  request.weeks_later(weeks) is some(moved) and is_acceptable(account, moved, today)
+}
+
+// Returns the fewest weeks by which she can put off the break and have it accepted.
+pub fn weeks_to_wait(account: Account, request: Leave, today: Day) -> u16? {
+  require request.first >= max(today, account.as_of)
+  claim match result {
+    some(found) => found >= 1
+      and fits_later(account, request, today, found)
+      and every weeks in 1..found { not fits_later(account, request, today, weeks) }
+    none => every weeks: u16 {
+      if 1 <= weeks <= 260 { not fits_later(account, request, today, weeks) }
+    }
+  }
+
+  // The days before the request are the same for every week, so they're projected only once.
+  start = account.project(none, account.first_morning(), request.first)
+  for weeks in u16(1)..weeks_searched + 1 {
+    invariant every earlier in 1..weeks { not fits_later(account, request, today, earlier) }
+
+    moved = request.weeks_later(weeks) else continue
+    if is_covered_from(account, moved, start)
+        and account.schedule.has_work_in(moved)
+        and overlapped_vacation(account, moved) is none {
+      return weeks
+    }
+  }
+
+  none
+}
+
+// `start` is a morning that she reaches without the request, and without running short.
+fn is_covered_from(account: Account, request: Leave, start: Morning) -> Bool {
+  proved require is_projected(account, none, start) and start.day <= request.first
+  proved require every day in account.as_of..start.day { not is_short_on(account, none, day) }
+  claim result == is_covered(account, request)
+
+  proof earlier_days_are_unchanged(account, request, start.day)
+  prove every day in account.as_of..start.day { not is_short_on(account, request, day) } by {
+    earlier_days_are_unchanged(account, request, day)
+  }
+
+  account.first_short_day(request, start) is none
 }

@@ -53,3 +53,38 @@ test "a request can't begin before today, or before her balance is known" {
   expect refusal(account, days("2026-12-31", "2027-01-07"), day("2026-12-01"))
     == :too_early(day("2027-01-01"))
 }
+
+fn wait(account: Account, request: Leave) -> u16? {
+  weeks_to_wait(account, request, day("2027-01-06"))
+}
+
+test "she waits for the first week in which she has earned enough" {
+  // She has 30 hours from 1 April, and 40 from Saturday 1 May.
+  expect wait(account_with(0, 0), days("2027-04-05", "2027-04-09")) == 4
+}
+
+test "a later week can fit because a holiday makes it cheaper" {
+  expect wait(account_with(0, 18), days("2027-02-01", "2027-02-05")) == 2
+}
+
+test "a week in which the whole break is a holiday isn't suggested" {
+  expect wait(
+    Account { ..account_with(0, 0), as_of: day("2027-02-02") },
+    days("2027-02-08", "2027-02-08"),
+  ) == 3
+}
+
+test "the later week leaves an approved vacation alone, and covered" {
+  account = account_with(0, 0, [days("2027-05-03", "2027-05-07")])
+  expect wait(account, days("2027-03-02", "2027-03-02")) == 13
+  expect wait(account, days("2027-05-04", "2027-05-04")) == 4
+}
+
+test "no week is suggested for a break that's more than she can ever hold" {
+  expect wait(account_with(0, 100), days("2027-02-01", "2027-03-31")) is none
+}
+
+test "the search stops at the end of the calendar" {
+  account = Account { ..account_with(0, 0), as_of: day("9999-12-02") }
+  expect wait(account, days("9999-12-06", "9999-12-06")) is none
+}

@@ -28,3 +28,18 @@ pub fn Leave.includes(self, day: Day, half: Half) -> Bool {
 
   @first <= day <= @last and not is_worked
 }
+
+// Returns the same break, on the same weekdays, or none if it would run off the calendar.
+pub fn Leave.weeks_later(self, weeks: u16) -> Leave? {
+  claim (result is none) == (@last + 7 * weeks > last_calendar_day)
+  claim if result is some(moved) {
+    moved.first == @first + 7 * weeks
+      and moved.last == @last + 7 * weeks
+      and moved.starts_at_midday == @starts_at_midday
+      and moved.ends_at_midday == @ends_at_midday
+  }
+
+  shift = 7 * Int(weeks)
+  last = try Day.of(@last + shift)
+  Leave { ..self, first: @first + shift, last }
+}
