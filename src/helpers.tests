@@ -38,3 +38,19 @@ pub fn account_with(
     approved,
   }
 }
+
+// The file for `account_with(24, 10)`, with a vacation from midday on 24 May to 28 May.
+pub const account_json = `
+  {
+    "name": "Maya",
+    "schedule": {
+      "monday": {"morning": 4, "afternoon": 4}, "tuesday": {"morning": 4, "afternoon": 4},
+      "wednesday": {"morning": 4, "afternoon": 4}, "thursday": {"morning": 4, "afternoon": 4},
+      "friday": {"morning": 4}
+    },
+    "policy": {"monthly_hours": 10, "cap": 100, "carryover_expires": "03-31"},
+    "balance": {"as_of": "2027-01-01", "this_year": 10, "carryover": 24},
+    "approved": [{"first": "2027-05-24", "last": "2027-05-28", "starts_at_midday": true}],
+    "holidays": {"2027-02-15": "Presidents' Day"}
+  }
+  `

@@ -1,0 +1,101 @@
+// The JSON file that describes her account. She writes it by hand, so it's read strictly: a
+// misspelled "approved" mustn't make her vacations disappear.
+import arrays
+import json { Json }
+import time
+import ./account { Account }
+import ./balance { Balance, Policy }
+import ./hours { Amount }
+import ./leave { Leave }
+import ./schedule { HalfDayHours, Schedule, Workday }
+
+// Names are printed on her terminal.
+type Name = Text
+  where not it.char_list().any(char => char.is_unsafe_to_print()), "has a control character"
+
+type MonthAndDay = Text
+  where in_leap_year(it) is not none, "must be a month and a day, such as 03-31"
+
+data File {
+  name: Name,
+  schedule: Week,
+  policy: PolicyEntry,
+  balance: BalanceEntry,
+  approved: List<Vacation>,
+  holidays: Map<time.Date, Name>,
+}
+
+data Week {
+  monday: Shift = Shift {},
+  tuesday: Shift = Shift {},
+  wednesday: Shift = Shift {},
+  thursday: Shift = Shift {},
+  friday: Shift = Shift {},
+  saturday: Shift = Shift {},
+  sunday: Shift = Shift {},
+}
+
+data Shift { morning: HalfDayHours = 0, afternoon: HalfDayHours = 0 }
+data PolicyEntry { monthly_hours: Amount, cap: Amount, carryover_expires: MonthAndDay }
+data BalanceEntry { as_of: time.Date, this_year: Amount, carryover: Amount = 0 }
+
+data Vacation {
+  first: time.Date,
+  last: time.Date,
+  starts_at_midday: Bool = false,
+  ends_at_midday: Bool = false,
+}
+  where first < last or (first == last and not (starts_at_midday and ends_at_midday)),
+    "must end after it starts"
+
+File is Json
+
+pub data Invalid { message: LogLine }
+
+fn in_leap_year(month_and_day: Str) -> time.Date? { time.Date.parse("2000-{month_and_day}") }
+
+pub fn parse(contents: [u8]) -> Account {
+  file = json.decode_strict<File>(contents) catch e { fail Invalid { message: "{e}" } }
+  policy = file.policy.to_policy()
+  if file.balance.carryover > 0 and policy.is_past_expiry(file.balance.as_of) {
+    fail Invalid {
+      message: "the balance has carryover, but that expired before {file.balance.as_of}",
+    }
+  }
+
+  var schedule = Schedule { week: file.schedule.to_workdays() }
+  for date, name in file.holidays { schedule.holidays[date.day_number()] = name }
+
+  Account {
+    name: file.name,
+    schedule,
+    policy,
+    as_of: file.balance.as_of.day_number(),
+    opening: Balance { carryover: file.balance.carryover, current: file.balance.this_year },
+    approved: file.approved.map(vacation => vacation.to_leave()),
+  }
+}
+
+fn Week.to_workdays(self) -> [Workday; 7] {
+  shifts = [@monday, @tuesday, @wednesday, @thursday, @friday, @saturday, @sunday]
+  arrays.map(shifts, shift => Workday { morning: shift.morning, afternoon: shift.afternoon })
+}
+
+fn PolicyEntry.to_policy(self) -> Policy {
+  expiry = in_leap_year(@carryover_expires) else panic("its type has checked it")
+  Policy {
+    monthly_hours: @monthly_hours,
+    cap: @cap,
+    expiry_month: expiry.month,
+    expiry_day: expiry.day,
+  }
+}
+
+fn Vacation.to_leave(self) -> Leave {
+  Leave {
+    first: @first.day_number(),
+    last: @last.day_number(),
+    starts_at_midday: @starts_at_midday,
+    ends_at_midday: @ends_at_midday,
+  }
+}
