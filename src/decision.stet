@@ -13,6 +13,14 @@ pub type Refusal =
   | uncovers(Leave, Day)       // an approved vacation, and the day on which it would run out
   | already_short(Leave, Day)  // the same, but it runs out even without the request
 
+// Whether to look for a later week. Dates that are past, or that cost nothing, are just a mistake.
+pub fn Refusal.may_pass_with_time(self) -> Bool {
+  match self {
+    :too_early(_) | :no_working_hours => false
+    :overlaps(_) | :runs_out(_) | :uncovers(_, _) | :already_short(_, _) => true
+  }
+}
+
 // Whether two leaves take the same working hours on this day.
 fn both_take(account: Account, a: Leave, b: Leave, day: Day) -> Bool {
   (a.includes(day, :morning)
@@ -60,6 +68,7 @@ pub spec fn is_acceptable(account: Account, request: Leave, today: Day) -> Bool 
 // Returns why she can't submit this request, or none if she can.
 pub fn refusal(account: Account, request: Leave, today: Day) -> Refusal? {
   claim (result is none) == is_acceptable(account, request, today)
+  claim (result is some(:too_early(_))) == (request.first < max(today, account.as_of))
 
   earliest = max(today, account.as_of)
   if request.first < earliest { return :too_early(earliest) }

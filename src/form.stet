@@ -1,0 +1,98 @@
+// The state of the form, and what she can do to it. This module knows nothing about the screen.
+import ./account { Account }
+import ./leave { Day, Leave, date_of }
+import ./quote { Quote }
+
+pub type End = first | last
+
+pub type Form {
+  pub readonly quote: Quote,
+  pub readonly editing: End = :first,
+  pub readonly notice: Text = "",  // why her last key did nothing
+}
+
+// It opens on next week, from Monday to Friday.
+pub fn Form.new(take account: Account, today: Day) -> Form {
+  earliest = max(today, account.as_of)
+  monday = earliest + 8 - date_of(earliest).weekday()
+  request = if Day.of(monday + 4) is some(friday) {
+    Leave { first: monday, last: friday }
+  } else {
+    Leave { first: earliest, last: earliest }
+  }
+
+  Form { quote: Quote.new(account, today, request) }
+}
+
+pub fn Form.edited_day(self) -> Day {
+  match @editing {
+    :first => @quote.request.first
+    :last => @quote.request.last
+  }
+}
+
+pub fn Form.switch_end(edit self) {
+  @editing = if @editing is :first { :last } else { :first }
+  @notice = ""
+}
+
+pub fn Form.move_days(edit self, days: Int) { _ = @set_day(@edited_day() + days) }
+
+pub fn Form.move_months(edit self, months: Int) {
+  date = date_of(@edited_day()).plus_months(months) else return @refuse_end_of_calendar()
+  _ = @set_day(date.day_number())
+}
+
+// Moving the first day moves the whole break, and moving the last changes its length. Returns false
+// if the day is refused.
+fn Form.set_day(edit self, day: Int) -> Bool {
+  request = @quote.request
+  (first, last) = match @editing {
+    :first => (day, day + request.last - request.first)
+    :last => (request.first, day)
+  }
+
+  if last < first {
+    @notice = "The last day can't be before the first."
+    return false
+  }
+
+  (some(first_day), some(last_day)) = (Day.of(first), Day.of(last)) else {
+    @refuse_end_of_calendar()
+    return false
+  }
+
+  // One day can't both start and end at midday.
+  ends_at_midday = request.ends_at_midday and not (first == last and request.starts_at_midday)
+  @ask(Leave { ..request, first: first_day, last: last_day, ends_at_midday })
+  true
+}
+
+fn Form.refuse_end_of_calendar(edit self) { @notice = "The calendar has only the years 0 to 9999." }
+
+// On a break of one day, choosing one half gives up the other.
+pub fn Form.toggle_half_day(edit self) {
+  request = @quote.request
+  is_longer = request.first < request.last
+  @ask(match @editing {
+    :first => Leave {
+      ..request,
+      starts_at_midday: not request.starts_at_midday,
+      ends_at_midday: request.ends_at_midday and is_longer,
+    }
+    :last => Leave {
+      ..request,
+      starts_at_midday: request.starts_at_midday and is_longer,
+      ends_at_midday: not request.ends_at_midday,
+    }
+  })
+}
+
+pub fn Form.take_later_week(edit self) {
+  if @quote.later is some(moved) { @ask(moved) }
+}
+
+fn Form.ask(edit self, request: Leave) {
+  @quote = Quote.new(@quote.account, @quote.today, request)
+  @notice = ""
+}

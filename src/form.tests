@@ -1,0 +1,59 @@
+import ./helpers { account_with, day, days }
+
+fn new_form(today: Str = "2027-01-06") -> Form { Form.new(account_with(0, 0), day(today)) }
+
+test "it opens on next week" {
+  expect new_form(each("2027-01-04", "2027-01-10")).quote.request
+    == days("2027-01-11", "2027-01-15")
+}
+
+test "the first day moves the whole break, and the last day stretches it" {
+  var form = new_form()
+  form.move_days(7)
+  form.switch_end()
+  form.move_months(1)
+  expect form.quote.request == days("2027-01-18", "2027-02-22")
+}
+
+test "the last day stops at the first" {
+  var form = new_form()
+  form.switch_end()
+  form.move_days(-5)
+  expect form.quote.request == days("2027-01-11", "2027-01-15")
+  expect form.notice == "The last day can't be before the first."
+}
+
+test "a single day keeps only one half" {
+  var form = new_form()
+  form.toggle_half_day()
+  form.switch_end()
+  form.toggle_half_day()
+  expect form.quote.price == 32
+
+  monday = days("2027-01-11", "2027-01-11")
+  form.move_days(-4)
+  expect form.quote.request == Leave { ..monday, starts_at_midday: true }
+  form.toggle_half_day()
+  expect form.quote.request == Leave { ..monday, ends_at_midday: true }
+}
+
+test "the suggested week can be taken, and is then covered" {
+  var form = new_form()
+  expect form.quote.refusal is not none
+  form.take_later_week()
+  expect form.quote.request == days("2027-05-03", "2027-05-07")
+  expect form.quote.refusal is none and form.quote.later is none
+}
+
+test "no week is suggested for dates that are past" {
+  var form = new_form()
+  form.move_days(-7)
+  expect form.quote.refusal == :too_early(day("2027-01-06")) and form.quote.later is none
+}
+
+test "the break can't be moved off the calendar" {
+  end = day("9999-12-31")
+  var form = Form.new(Account { ..account_with(0, 0), as_of: end }, end)
+  if each(true, false) { form.move_days(1) } else { form.move_months(1) }
+  expect form.quote.request == Leave { first: end, last: end } and form.notice.contains("9999")
+}

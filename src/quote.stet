@@ -1,0 +1,39 @@
+// All that the form says about one request. It's worked out once for each change of dates, and
+// can't be changed afterward, so an answer is never shown beside the wrong dates.
+import ./account { Account }
+import ./decision { Refusal, is_acceptable }
+import ./forecast { Forecast }
+import ./hours { Hours }
+import ./leave { Day, Leave }
+
+pub type Quote {
+  pub readonly account: Account,
+  pub readonly today: Day,
+  pub readonly request: Leave,
+  pub readonly price: Hours,
+  pub readonly refusal: Refusal?,
+  pub readonly later: Leave?,
+  pub readonly forecast: Forecast,
+}
+  claim @price == @account.schedule.price(@request)
+  claim (@refusal is none) == is_acceptable(@account, @request, @today)
+  claim if @later is some(moved) { is_acceptable(@account, moved, @today) }
+
+pub fn Quote.new(take account: Account, today: Day, request: Leave) -> Quote {
+  claim identical(result.account, account) and result.today == today and result.request == request
+
+  refusal = decision.refusal(account, request, today)
+  later = if refusal is some(reason) and reason.may_pass_with_time() {
+    later_week(account, request, today)
+  } else {
+    none
+  }
+
+  price = account.schedule.price(request)
+  forecast = Forecast.new(account, request)
+  Quote { account, today, request, price, refusal, later, forecast }
+}
+
+fn later_week(account: Account, request: Leave, today: Day) -> Leave? {
+  request.weeks_later(try decision.weeks_to_wait(account, request, today))
+}
