@@ -78,3 +78,13 @@ pub fn Schedule.has_work_in(self, leave: Leave) -> Bool {
 
   false
 }
+
+// Returns the names of the holidays that save her hours in this leave.
+pub fn Schedule.holidays_in(self, leave: Leave) -> List<Text> {
+  without_holidays = Schedule { week: @week }
+  @holidays.filter_map((day, name) => if without_holidays.price_on(leave, day) > 0 {
+    name
+  } else {
+    none
+  })
+}
