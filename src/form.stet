@@ -1,13 +1,17 @@
 // The state of the form, and what she can do to it. This module knows nothing about the screen.
+import time
 import ./account { Account }
 import ./leave { Day, Leave, date_of }
 import ./quote { Quote }
 
 pub type End = first | last
 
+const date_digits = 8
+
 pub type Form {
   pub readonly quote: Quote,
   pub readonly editing: End = :first,
+  pub readonly typed: Text = "",   // the digits of a date that she hasn't entered yet
   pub readonly notice: Text = "",  // why her last key did nothing
 }
 
@@ -33,7 +37,7 @@ pub fn Form.edited_day(self) -> Day {
 
 pub fn Form.switch_end(edit self) {
   @editing = if @editing is :first { :last } else { :first }
-  @notice = ""
+  @cancel_typing()
 }
 
 pub fn Form.move_days(edit self, days: Int) { _ = @set_day(@edited_day() + days) }
@@ -94,5 +98,35 @@ pub fn Form.take_later_week(edit self) {
 
 fn Form.ask(edit self, request: Leave) {
   @quote = Quote.new(@quote.account, @quote.today, request)
+  @cancel_typing()
+}
+
+pub fn Form.is_typing(self) -> Bool { not @typed.is_empty() }
+
+pub fn Form.type_digit(edit self, digit: Char) {
+  if @typed.size < date_digits { @typed.push_char(digit) }
   @notice = ""
+}
+
+pub fn Form.delete_digit(edit self) {
+  _ = @typed.pop()
+  @notice = ""
+}
+
+pub fn Form.cancel_typing(edit self) { (@typed, @notice) = ("", "") }
+
+// The digits so far, as in 2027-0_-__.
+pub fn Form.typed_date(self) -> Text {
+  digits = @typed.pad_end(date_digits, '_')
+  "{digits[..4]}-{digits[4..6]}-{digits[6..]}"
+}
+
+// A date that's refused stays, to be corrected. After the first day, she goes on to the last.
+pub fn Form.enter_typed_date(edit self) {
+  date = time.Date.parse(@typed_date()) else {
+    @notice = "{@typed_date()} isn't a date. Type a year, a month and a day, as in 2027-07-05."
+    return
+  }
+
+  if @set_day(date.day_number()) { @editing = :last }
 }

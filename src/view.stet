@@ -25,10 +25,22 @@ fn handle_keys(edit form: Form) {
 
   if ui.is_pressed(:page_up) { form.move_months(-1) }
   if ui.is_pressed(:page_down) { form.move_months(1) }
-  if ui.is_pressed(:tab) or ui.is_pressed(:tab, mods: :shift) { form.switch_end() }
+  if ui.is_pressed(:tab) or ui.is_pressed(:tab, mods: :shift) {
+    if form.is_typing() { form.enter_typed_date() } else { form.switch_end() }
+  }
+
   if ui.is_pressed(:char('h')) { form.toggle_half_day() }
   if ui.is_pressed(:char('w')) { form.take_later_week() }
   if ui.is_pressed(:char('q')) { ui.quit() }
+
+  // The form supplies a date's dashes, so typing them does nothing.
+  for digit in "0123456789".chars {
+    if ui.is_pressed(:char(digit)) { form.type_digit(digit) }
+  }
+
+  if ui.is_pressed(:backspace) { form.delete_digit() }
+  if ui.is_pressed(:escape) { form.cancel_typing() }
+  if ui.is_pressed(:enter) and form.is_typing() { form.enter_typed_date() }
 }
 
 fn heading(quote: Quote) {
@@ -53,7 +65,8 @@ fn request_panel(form: Form) {
 
 fn date_field(form: Form, end: End, title: Str, value: Str) {
   is_edited = form.editing == end
-  field(title, value, Style { bold: true, reverse: is_edited }, is_marked: is_edited)
+  shown: Text = if is_edited and form.is_typing() { form.typed_date() } else { value }
+  field(title, shown, Style { bold: true, reverse: is_edited }, is_marked: is_edited)
 }
 
 fn field(title: Str, value: Str, style: Style = Style {}, is_marked: Bool = false) {
@@ -85,7 +98,11 @@ fn status_line(form: Form) {
     return ui.label(" {form.notice}", style: Style { color: :red, bold: true })
   }
 
-  hints([("Arrows PgUp PgDn", "move"), ("Tab", "first/last"), ("h", "half day"), ("q", "quit")])
+  if form.is_typing() {
+    return hints([("0-9", "year, month and day"), ("Enter", "set the date"), ("Esc", "cancel")])
+  }
+
+  hints([("0-9/arrows", "date"), ("Tab", "first/last"), ("h", "half day"), ("q", "quit")])
 }
 
 fn hints(keys: [(Str, Str)]) {

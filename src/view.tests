@@ -67,3 +67,22 @@ test "a screen of any size can be drawn" (columns: u8, rows: u8) {
   var session = ui.Session.new((Int(columns), Int(rows)))
   _ = render(edit session, edit form)
 }
+
+test "both dates can be typed, with or without dashes" {
+  screen = screen_after(["2027-08-02", each("\r", "\t"), "20270811\r"])
+  expect screen.contains("First day Mon 2 Aug 2027")
+    and screen.contains("Last day  Wed 11 Aug 2027")
+}
+
+test "a date that's half typed can be corrected or dropped" {
+  expect screen_after(["202711\x7f"]).contains("First day 2027-1_-__")
+  expect screen_after(["202711", "\x1b"]).contains("First day Mon 11 Jan 2027")
+}
+
+test "a date that's refused stays on the screen" {
+  expect screen_after(["2027-02-30\r"]).contains("2027-02-30 isn't a date.")
+  expect screen_after(["2027-2-3\r"]).contains("2027-23-__ isn't a date.")
+
+  screen = screen_after(["\t2027-01-10\r"])
+  expect screen.contains("Last day  2027-01-10") and screen.contains("can't be before the first")
+}
