@@ -1,20 +1,29 @@
 // What the screen shows, and what each key does.
 import extra/term_ui as ui
 import extra/tui { Key, Run, Style }
+import ./calendar
 import ./form { End, Form }
 import ./quote { Quote }
 import ./wording
 
+const min_request_width = 34
 const muted = Style { dim: true }
 
 const day_steps: [(Key, Int); 4] = [(:left, -1), (:right, 1), (:up, -7), (:down, 7)]
 
 pub fn show(edit form: Form) {
-  heading(form.quote)
-  request_panel(form)
-  answer_panel(form.quote)
-  ui.spacer()
-  status_line(form)
+  ui.with_size((columns, _) => {
+    heading(form.quote)
+    ui.row(height: :fit, () => {
+      request_panel(form)
+      if columns >= min_request_width + calendar.width { calendar.show(form) }
+    })
+
+    answer_panel(form.quote)
+    ui.spacer()
+    status_line(form)
+  })
+
   handle_keys(edit form)
 }
 
@@ -52,7 +61,7 @@ fn heading(quote: Quote) {
 
 fn request_panel(form: Form) {
   request = form.quote.request
-  ui.panel("Request", () => {
+  ui.panel("Request", width: :fill, () => {
     date_field(form, :first, "First day", wording.date(request.first))
     field("", wording.part_of_day(request, request.first))
     date_field(form, :last, "Last day", wording.date(request.last))
