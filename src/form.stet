@@ -11,6 +11,7 @@ const date_digits = 8
 pub type Form {
   pub readonly quote: Quote,
   pub readonly editing: End = :first,
+  pub readonly top_month: Size,    // the first row of the forecast that's shown
   pub readonly typed: Text = "",   // the digits of a date that she hasn't entered yet
   pub readonly notice: Text = "",  // why her last key did nothing
 }
@@ -25,7 +26,22 @@ pub fn Form.new(take account: Account, today: Day) -> Form {
     Leave { first: earliest, last: earliest }
   }
 
-  Form { quote: Quote.new(account, today, request) }
+  quote = Quote.new(account, today, request)
+  Form { quote, top_month: month_before_request(quote) }
+}
+
+fn month_before_request(quote: Quote) -> Size {
+  max(
+    date_of(quote.account.as_of)
+        .year_month()
+        .months_until(date_of(quote.request.first).year_month())
+      - 1,
+    0,
+  )
+}
+
+pub fn Form.scroll_forecast(edit self, months: Int) {
+  @top_month = (@top_month + months).clamp(0, @quote.forecast.months.size - 1)
 }
 
 pub fn Form.edited_day(self) -> Day {
@@ -98,6 +114,7 @@ pub fn Form.take_later_week(edit self) {
 
 fn Form.ask(edit self, request: Leave) {
   @quote = Quote.new(@quote.account, @quote.today, request)
+  @top_month = month_before_request(@quote)
   @cancel_typing()
 }
 

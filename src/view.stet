@@ -2,6 +2,7 @@
 import extra/term_ui as ui
 import extra/tui { Key, Run, Style }
 import ./calendar
+import ./forecast_table
 import ./form { End, Form }
 import ./quote { Quote }
 import ./wording
@@ -20,7 +21,7 @@ pub fn show(edit form: Form) {
     })
 
     answer_panel(form.quote)
-    ui.spacer()
+    forecast_table.show(form)
     status_line(form)
   })
 
@@ -40,6 +41,8 @@ fn handle_keys(edit form: Form) {
 
   if ui.is_pressed(:char('h')) { form.toggle_half_day() }
   if ui.is_pressed(:char('w')) { form.take_later_week() }
+  if ui.is_pressed(:char('[')) { form.scroll_forecast(-1) }
+  if ui.is_pressed(:char(']')) { form.scroll_forecast(1) }
   if ui.is_pressed(:char('q')) { ui.quit() }
 
   // The form supplies a date's dashes, so typing them does nothing.
@@ -111,7 +114,13 @@ fn status_line(form: Form) {
     return hints([("0-9", "year, month and day"), ("Enter", "set the date"), ("Esc", "cancel")])
   }
 
-  hints([("0-9/arrows", "date"), ("Tab", "first/last"), ("h", "half day"), ("q", "quit")])
+  hints([
+    ("0-9/arrows", "date"),
+    ("Tab", "first/last"),
+    ("h", "half day"),
+    ("[ ]", "forecast"),
+    ("q", "quit"),
+  ])
 }
 
 fn hints(keys: [(Str, Str)]) {

@@ -103,3 +103,23 @@ test "the calendar can show the first and last days that there are" {
   expect screen_after(["0000-01-01\r"]).contains("Sat 1 Jan 0000")
   expect screen_after(["9999-12-27\r"]).contains("31█ ")
 }
+
+// Returns the words in the forecast's row for a month.
+fn forecast_row(screen: Str, month: Str) -> Text? {
+  line = try screen.lines().first_where(line => line.starts_with("│ {month}"))
+  line.replace("│", "").words().list().join(" ")
+}
+
+test "the forecast shows earnings, expiry and missing hours" {
+  screen = screen_after(["2027-04-05\r"])
+  expect screen.contains("Forecast in hours: cap 100, carryover good through 31 March")
+  expect forecast_row(screen, "Mar 2027") == "Mar 2027 +10 -24 30 ■■■■"
+  expect forecast_row(screen, "Apr 2027") == "Apr 2027 +10 -36 4 ■"
+  expect forecast_row(screen, "May 2027") == "May 2027 +10 -44 0 30 short"
+}
+
+test "the forecast scrolls, and stops at each end" {
+  expect forecast_row(screen_after(["]"]), "Jan 2027") is none
+  expect forecast_row(screen_after(["][["]), "Jan 2027") is not none
+  expect forecast_row(screen_after(["]".repeat(40)]), "May 2028") is not none
+}
