@@ -6,7 +6,7 @@ import time
 import ./account { Account }
 import ./balance { Balance, Policy }
 import ./hours { Amount }
-import ./leave { Leave }
+import ./leave { Leave, date_of }
 import ./schedule { HalfDayHours, Schedule, Workday }
 
 // Names are printed on her terminal.
@@ -49,6 +49,7 @@ data Vacation {
     "must end after it starts"
 
 File is Json
+Vacation is Json
 
 pub data Invalid { message: LogLine }
 
@@ -98,4 +99,14 @@ fn Vacation.to_leave(self) -> Leave {
     starts_at_midday: @starts_at_midday,
     ends_at_midday: @ends_at_midday,
   }
+}
+
+// Returns the entry for this leave in the file's "approved" list.
+pub fn approved_entry(leave: Leave) -> Text {
+  json.encode(Vacation {
+    first: date_of(leave.first),
+    last: date_of(leave.last),
+    starts_at_midday: leave.starts_at_midday,
+    ends_at_midday: leave.ends_at_midday,
+  })
 }

@@ -39,3 +39,8 @@ test "carryover that has already expired is refused" {
 test "a name can't control the terminal" {
   expect complaint(each("Maya", "Presidents"), `\u001b[2J`).contains("control character")
 }
+
+test "the entry for a request reads back as that leave" (leave: Leave) {
+  edited = account_json.replace(`"approved": [`, `"approved": [` + approved_entry(leave) + ",")
+  expect parse(edited).approved[0] == leave
+}

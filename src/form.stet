@@ -5,16 +5,20 @@ import ./leave { Day, Leave, date_of }
 import ./quote { Quote }
 
 pub type End = first | last
+pub type Stage = choosing | reviewing | submitted
 
 const date_digits = 8
 
 pub type Form {
   pub readonly quote: Quote,
+  pub readonly stage: Stage = :choosing,
   pub readonly editing: End = :first,
   pub readonly top_month: Size,    // the first row of the forecast that's shown
   pub readonly typed: Text = "",   // the digits of a date that she hasn't entered yet
   pub readonly notice: Text = "",  // why her last key did nothing
 }
+  // Whatever keys she presses, only a request that wasn't refused gets past choosing.
+  claim @stage is :choosing or @quote.refusal is none
 
 // It opens on next week, from Monday to Friday.
 pub fn Form.new(take account: Account, today: Day) -> Form {
@@ -112,7 +116,22 @@ pub fn Form.take_later_week(edit self) {
   if @quote.later is some(moved) { @ask(moved) }
 }
 
+pub fn Form.review(edit self) {
+  if @quote.refusal is none {
+    @stage = :reviewing
+  } else {
+    @notice = "These dates can't be requested."
+  }
+}
+
+pub fn Form.go_back(edit self) { @stage = :choosing }
+
+pub fn Form.submit(edit self) {
+  if @stage is :reviewing { @stage = :submitted }
+}
+
 fn Form.ask(edit self, request: Leave) {
+  @stage = :choosing
   @quote = Quote.new(@quote.account, @quote.today, request)
   @top_month = month_before_request(@quote)
   @cancel_typing()

@@ -1,6 +1,6 @@
 // timeoff FILE
 //
-// Shows a leave form for the account in FILE.
+// Shows a leave form for the account in FILE, and prints the request that she settles on.
 import cli
 import io
 import screen_io { ScreenIo }
@@ -12,6 +12,7 @@ import extra/term_ui as ui
 import ./account_file
 import ./form { Form }
 import ./view
+import ./wording
 
 // Prices a request for time off, and checks it against the leave account in FILE.
 data Options {
@@ -53,6 +54,12 @@ fn main() -> u8 {
   var form = Form.new(account, today.day_number())
   ending = run_on_screen(edit form) catch e {
     return io.report(1, "timeoff: can't use the terminal: {e}")
+  }
+
+  if form.stage is :submitted {
+    for line in wording.letter(form.quote) { Console.print(line) }
+    Console.print("\nOnce it's approved, add this to \"approved\" in your file:")
+    Console.print(account_file.approved_entry(form.quote.request))
   }
 
   match ending {

@@ -55,3 +55,30 @@ test "it says what's wrong with a file" {
   Fs.files["maya.json"] = copy account_json.replace("100", "-1").bytes
   expect main() == 1 and Log.lines.any(line => line.contains("policy.cap"))
 }
+
+test "the request is printed after the screen is put back" {
+  run_as_written()
+  Stdin.after(1s, "2027-02-12\r2027-02-18\rh\r\r")
+  expect main() == 0
+  expect Stdout.out.ends_with(
+    `
+      Time off request from Maya
+      First day:     Fri 12 Feb 2027, whole day
+      Last day:      Thu 18 Feb 2027, morning only
+      Leave used:    24 h, with 24 h from carryover
+      Holidays:      Presidents' Day
+      Balance after: 20 h, as projected on Wed 6 Jan 2027
+
+      Once it's approved, add this to "approved" in your file:
+      {"first":"2027-02-12","last":"2027-02-18","starts_at_midday":false,"ends_at_midday":true}
+      `
+      + "\n"
+  )
+}
+
+test "nothing is printed for a refused request, or one that she didn't confirm" {
+  run_as_written()
+  Stdin.after(1s, each("\r\rq", "wq", "w\r\x03"))
+  _ = main()
+  expect not Stdout.out.contains("Once it's approved")
+}

@@ -26,6 +26,19 @@ pub fn show(edit form: Form) {
   })
 
   handle_keys(edit form)
+  if form.stage is :reviewing { review_dialog(wording.letter(form.quote), edit form) }
+}
+
+fn review_dialog(letter: [Text], edit form: Form) {
+  ui.dialog("review", "Ready to submit", width: :fixed(62), () => {
+    ui.column(padding: (1, 1), () => for line in letter { ui.text(line) })
+    hints([("Enter", "print it and leave"), ("Esc", "go back")])
+    if ui.is_pressed(:escape) { form.go_back() }
+    if ui.is_pressed(:enter) {
+      form.submit()
+      ui.quit()
+    }
+  })
 }
 
 fn handle_keys(edit form: Form) {
@@ -52,7 +65,9 @@ fn handle_keys(edit form: Form) {
 
   if ui.is_pressed(:backspace) { form.delete_digit() }
   if ui.is_pressed(:escape) { form.cancel_typing() }
-  if ui.is_pressed(:enter) and form.is_typing() { form.enter_typed_date() }
+  if ui.is_pressed(:enter) {
+    if form.is_typing() { form.enter_typed_date() } else { form.review() }
+  }
 }
 
 fn heading(quote: Quote) {

@@ -123,3 +123,20 @@ test "the forecast scrolls, and stops at each end" {
   expect forecast_row(screen_after(["][["]), "Jan 2027") is not none
   expect forecast_row(screen_after(["]".repeat(40)]), "May 2028") is not none
 }
+
+test "Enter shows a covered request, whose dates can't change until she goes back" {
+  expect screen_after(["\r"]).contains("These dates can't be requested.")
+  expect screen_after(["w\r", down]).contains("First day:     Mon 15 Feb 2027, whole day")
+  expect not screen_after(["w\r", "\x1b"]).contains("Ready to submit")
+}
+
+test "no keys break the screen" (choices: List<u8>) {
+  var form = Form.new(maya(), day("2027-01-06")), session = ui.Session.new((80, 24))
+  _ = render(edit session, edit form)
+  for choice in choices.first_items(40) {
+    events = session.active_events()
+    session.send_event(events[choice % events.size])
+    expect render(edit session, edit form).contains("Time off for Maya")
+    if session.has_quit() { break }
+  }
+}

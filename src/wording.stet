@@ -1,6 +1,6 @@
 // How dates, hours and answers are put into words.
 import zone
-import ./decision { Refusal }
+import ./decision { Refusal, is_acceptable }
 import ./hours { Hours }
 import ./leave { Day, Leave, date_of }
 import ./quote { Quote }
@@ -44,17 +44,22 @@ pub fn answer(quote: Quote) -> List<Text> {
   lines
 }
 
-fn good_news(quote: Quote) -> List<Text> {
+fn price(quote: Quote) -> Text {
   carryover = quote.forecast.carryover_used
-  share = if carryover > 0 { ", with {in_hours(carryover)} from carryover" } else { "" }
+  if carryover == 0 { return in_hours(quote.price) }
+  "{in_hours(quote.price)}, with {in_hours(carryover)} from carryover"
+}
+
+fn good_news(quote: Quote) -> List<Text> {
   var lines: List<Text> = [
-    "It takes {in_hours(quote.price)}{share}. You'd come back to {in_hours(quote.forecast.left_after)}.",
+    "It takes {price(quote)}. You'd come back to {in_hours(quote.forecast.left_after)}.",
   ]
 
   if quote.account.approved.any(vacation => vacation.last >= quote.request.first) {
     lines.push("Your approved vacations are still covered.")
   }
 
+  lines.push("Press Enter for the request to submit.")
   lines
 }
 
@@ -92,4 +97,19 @@ pub fn holidays(quote: Quote) -> Text {
     [name] => name
     else => "{names.size} are free"
   }
+}
+
+// The request that she sends to whoever approves her leave.
+pub fn letter(quote: Quote) -> List<Text> {
+  proved require is_acceptable(quote.account, quote.request, quote.today)
+
+  request = quote.request
+  [
+    "Time off request from {quote.account.name}",
+    "First day:     {date(request.first)}, {part_of_day(request, request.first)}",
+    "Last day:      {date(request.last)}, {part_of_day(request, request.last)}",
+    "Leave used:    {price(quote)}",
+    "Holidays:      {holidays(quote)}",
+    "Balance after: {in_hours(quote.forecast.left_after)}, as projected on {date(quote.today)}",
+  ]
 }

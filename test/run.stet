@@ -45,7 +45,10 @@ fn main() {
   wait_for(terminal, edit screen, "Earliest later week: Mon 1 Feb")
   terminal.add("w".bytes)
   wait_for(terminal, edit screen, "It takes 7.5 h")
-  terminal.add("q".bytes)
+  terminal.add("\r".bytes)
+  wait_for(terminal, edit screen, "Ready to submit")
+  terminal.add("\r".bytes)
+  wait_for(terminal, edit screen, `"first":"2100-02-01"`)
 
   // Read to the end, since it can't end while the terminal's buffer is full.
   while tasks.limit_waits(10s, () => terminal.next()) is not none {}
