@@ -1,13 +1,12 @@
 // The JSON file that describes her account. She writes it by hand, so it's read strictly: a
 // misspelled "approved" mustn't make her vacations disappear.
-import arrays
 import json { Json }
 import time
 import ./account { Account }
 import ./balance { Balance, Policy }
 import ./hours { Amount }
 import ./leave { Leave, date_of }
-import ./schedule { HalfDayHours, Schedule, Workday }
+import ./schedule { Schedule, Workday }
 
 // Names are printed on her terminal.
 type Name = Text
@@ -26,16 +25,15 @@ data File {
 }
 
 data Week {
-  monday: Shift = Shift {},
-  tuesday: Shift = Shift {},
-  wednesday: Shift = Shift {},
-  thursday: Shift = Shift {},
-  friday: Shift = Shift {},
-  saturday: Shift = Shift {},
-  sunday: Shift = Shift {},
+  monday: Workday = Workday {},
+  tuesday: Workday = Workday {},
+  wednesday: Workday = Workday {},
+  thursday: Workday = Workday {},
+  friday: Workday = Workday {},
+  saturday: Workday = Workday {},
+  sunday: Workday = Workday {},
 }
 
-data Shift { morning: HalfDayHours = 0, afternoon: HalfDayHours = 0 }
 data PolicyEntry { monthly_hours: Amount, cap: Amount, carryover_expires: MonthAndDay }
 data BalanceEntry { as_of: time.Date, this_year: Amount, carryover: Amount = 0 }
 
@@ -78,8 +76,7 @@ pub fn parse(contents: [u8]) -> Account {
 }
 
 fn Week.to_workdays(self) -> [Workday; 7] {
-  shifts = [@monday, @tuesday, @wednesday, @thursday, @friday, @saturday, @sunday]
-  arrays.map(shifts, shift => Workday { morning: shift.morning, afternoon: shift.afternoon })
+  [@monday, @tuesday, @wednesday, @thursday, @friday, @saturday, @sunday]
 }
 
 fn PolicyEntry.to_policy(self) -> Policy {
