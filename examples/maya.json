@@ -8,7 +8,7 @@
     "friday": { "morning": 4 }
   },
   "policy": { "monthly_hours": 10, "cap": 100, "carryover_expires": "03-31" },
-  "balance": { "as_of": "2027-01-01", "this_year": 10, "carryover": 24 },
+  "balance": { "as_of": "2027-01-01", "this_year": 14, "carryover": 24 },
   "approved": [
     { "first": "2027-01-21", "last": "2027-01-22", "starts_at_midday": true },
     { "first": "2027-05-24", "last": "2027-06-02" }

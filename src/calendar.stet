@@ -53,7 +53,8 @@ fn week(form: Form, monday: Int, is_top: Bool) {
       continue
     }
 
-    if date_of(day).day == 1 or (is_top and number == monday) {
+    // The label stands beside Monday, so it's Monday's month.
+    if number == monday and (is_top or date_of(day).day <= 7) {
       month = wording.format_day("%b", day)
     }
 

@@ -131,7 +131,8 @@ fn status_line(form: Form) {
 
   hints([
     ("0-9/arrows", "date"),
-    ("Tab", "first/last"),
+    ("PgUp/Dn", "month"),
+    ("Tab", "switch"),
     ("h", "half day"),
     ("[ ]", "forecast"),
     ("q", "quit"),

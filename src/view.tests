@@ -95,8 +95,13 @@ test "the calendar marks each half day" {
   expect screen_after(["2027-05-21\r"]).contains("24!! 25!! 26▒▒ 27▒▒ 28▒ ")
 }
 
+test "a week that spans two months is labeled by its Monday" {
+  screen = screen_after(["2027-04-05\r"])
+  expect screen.contains("Mar 29·· 30·· 31··  1··") and screen.contains("Apr  5██")
+}
+
 test "the calendar follows the last day of a long break" {
-  expect screen_after(["\t2027-04-01\r"]).contains("Apr 29██ 30██ 31██  1██  2· ")
+  expect screen_after(["\t2027-04-01\r"]).contains("    29██ 30██ 31██  1██  2· ")
 }
 
 test "the calendar can show the first and last days that there are" {
