@@ -28,6 +28,21 @@ pub fn Account.hours_off(self, request: Leave?, day: Day) -> DayHours {
   claim if request is some(leave) { result >= @schedule.price_on(leave, day) }
   claim every vacation in @approved { result >= @schedule.price_on(vacation, day) }
 
+  // A half day is never charged unless some leave takes it.
+  claim every half: Half {
+    if not (any vacation in @approved { vacation.includes(day, half) })
+        and not (request is some(leave) and leave.includes(day, half)) {
+      result
+        <= @schedule.hours(day, :morning)
+          + @schedule.hours(day, :afternoon)
+          - @schedule.hours(day, half)
+    }
+  }
+
+  claim if (every vacation in @approved { @schedule.price_on(vacation, day) == 0 }) {
+    result == if request is some(leave) { @schedule.price_on(leave, day) } else { 0 }
+  }
+
   var total: Hours = 0
   if @is_off(request, day, :morning) { total += @schedule.hours(day, :morning) }
   if @is_off(request, day, :afternoon) { total += @schedule.hours(day, :afternoon) }
@@ -57,6 +72,15 @@ pub spec fn is_covered(account: Account, request: Leave?) -> Bool {
 pub proof fn expired_hours_are_gone(account: Account, request: Leave?, day: Day) {
   require day >= account.as_of, account.policy.is_past_expiry(date_of(day))
   claim balance_on(account, request, day).carryover == 0
+}
+
+// However long she saves, her balance never grows past the cap.
+pub proof fn balance_stays_under_cap(account: Account, request: Leave?, day: Day) {
+  claim balance_on(account, request, day).total()
+    <= max(account.policy.cap, account.opening.total())
+  decreases max(day - account.as_of, 0)
+
+  if day > account.as_of { balance_stays_under_cap(account, request, day - 1) }
 }
 
 // A point that a projection has reached, from which it can go on.

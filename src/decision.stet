@@ -69,6 +69,7 @@ pub spec fn is_acceptable(account: Account, request: Leave, today: Day) -> Bool 
 pub fn refusal(account: Account, request: Leave, today: Day) -> Refusal? {
   claim (result is none) == is_acceptable(account, request, today)
   claim (result is some(:too_early(_))) == (request.first < max(today, account.as_of))
+  claim if result is some(:no_working_hours) { not takes_hours(account.schedule, request) }
 
   earliest = max(today, account.as_of)
   if request.first < earliest { return :too_early(earliest) }

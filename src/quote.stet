@@ -1,10 +1,11 @@
 // All that the form says about one request. It's worked out once for each change of dates, and
 // can't be changed afterward, so an answer is never shown beside the wrong dates.
 import ./account { Account }
-import ./decision { Refusal, is_acceptable }
+import ./decision { Refusal, fits_later, is_acceptable }
 import ./forecast { Forecast }
 import ./hours { Hours }
 import ./leave { Day, Leave }
+import ./schedule { takes_hours }
 
 pub type Quote {
   pub readonly account: Account,
@@ -21,6 +22,27 @@ pub type Quote {
 
 pub fn Quote.new(take account: Account, today: Day, request: Leave) -> Quote {
   claim identical(result.account, account) and result.today == today and result.request == request
+
+  // What's suggested is the same break, some whole weeks later.
+  claim if result.later is some(moved) {
+    moved.first > request.first
+      and (moved.first - request.first) % 7 == 0
+      and moved.last - moved.first == request.last - request.first
+      and moved.starts_at_midday == request.starts_at_midday
+      and moved.ends_at_midday == request.ends_at_midday
+  }
+
+  // If a real request is refused and some week in five years would do, that week or an earlier one
+  // is suggested.
+  claim if result.refusal is not none
+      and request.first >= max(today, account.as_of)
+      and takes_hours(account.schedule, request) {
+    every weeks: u16 {
+      if 1 <= weeks <= 260 and fits_later(account, request, today, weeks) {
+        result.later is some(moved) and moved.first <= request.first + 7 * weeks
+      }
+    }
+  }
 
   refusal = decision.refusal(account, request, today)
   later = if refusal is some(reason) and reason.may_pass_with_time() {
