@@ -1,0 +1,63 @@
+#!/usr/bin/env python3
+"""Runs the built program, $PROGRAM, on a long career's account and on the longest request."""
+import datetime
+import fcntl
+import json
+import os
+import pty
+import re
+import select
+import struct
+import subprocess
+import termios
+import time
+
+
+def write_account(years):
+    """Each year has a holiday in each month, and a vacation day in every other week."""
+    monday = datetime.date(2027, 1, 4)
+    vacations = [str(monday + datetime.timedelta(weeks=2 * n)) for n in range(26 * years)]
+    holidays = [f"{2027 + n // 12}-{n % 12 + 1:02}-20" for n in range(12 * years)]
+    weekdays = ["monday", "tuesday", "wednesday", "thursday", "friday"]
+    with open("account.json", "w") as file:
+        json.dump({
+            "name": "Maya",
+            "schedule": {day: {"morning": 4, "afternoon": 4} for day in weekdays},
+            "policy": {"monthly_hours": 24, "cap": 200, "carryover_expires": "03-31"},
+            "balance": {"as_of": "2027-01-01", "this_year": 24},
+            "approved": [{"first": day, "last": day} for day in vacations],
+            "holidays": {day: "Holiday" for day in holidays},
+        }, file)
+
+
+def press(keyboard, keys, expected):
+    start = time.monotonic()
+    os.write(keyboard, keys)
+    output = b""
+    while expected not in re.sub(rb"\x1b\[[0-9;?]*[a-zA-Z]", b"", output):
+        assert select.select([keyboard], [], [], 60)[0], (expected, output)
+        output += os.read(keyboard, 65536)
+    print(f"{time.monotonic() - start:.2f} s for {keys}")
+
+
+def request(years, first, far):
+    """Asks for a break from `first` to `far`, which is too long, and then for just the day `far`."""
+    write_account(years)
+    keyboard, terminal = pty.openpty()
+    fcntl.ioctl(terminal, termios.TIOCSWINSZ, struct.pack("4H", 24, 80, 0, 0))
+    command = [os.environ["PROGRAM"], "account.json", "--today", "2027-01-06"]
+    program = subprocess.Popen(command, stdin=terminal, stdout=terminal)
+    os.close(terminal)
+    try:
+        # Ctrl-L has the whole screen sent again, and not just what has changed.
+        press(keyboard, b"", b"Time off for Maya")
+        press(keyboard, b"%s\r%s\r\x0c" % (first, far), b"in any of the next 260 weeks")
+        press(keyboard, b"%s\r\t%s\r\x0c" % (first, far), b"Press Enter for the request")
+        press(keyboard, b"\r\r", b'"first":"%s"' % far)
+        assert program.wait(60) == 0
+    finally:
+        program.kill()
+
+
+request(years=50, first=b"2070-06-03", far=b"2080-06-04")
+request(years=1, first=b"2030-06-04", far=b"9999-12-31")
