@@ -14,3 +14,15 @@
 4. The hours that expire soonest are used first, and never after they expire.
 5. Earnings stop at the cap, and I lose hours only by using them or by their expiry.
 6. The week that's suggested is the earliest later one in which the same break is covered.
+
+## Other rules
+- On 1 January, all that's left of the year's hours becomes carryover, and older carryover is gone. When carryover expires on the eve of a 1st, it makes room under the cap for that day's earnings.
+- An expiry of `02-29` means the end of February in any year.
+- Leave is paid for day by day, so a long break can use hours that are earned during it, but can't borrow them earlier.
+- Approved leave before the balance's `as_of` is taken to be paid for already.
+- A request that shares working hours with an approved vacation is refused, and gets a later week. One that's in the past, or costs nothing, gets no suggestion.
+- A later week keeps the weekdays and half days, and is priced again, so a holiday can make it fit. A week in which the break would cost nothing is passed over.
+- In the forecast, missing hours are shown as short and the balance stays at 0. They aren't taken from later earnings.
+- A file is refused, with exit code 1, if it has an unknown field, a control character in a name, carryover that expired before `as_of`, over 12 hours in a half day, or an amount that's negative or over a million hours.
+- If a request touches a year that has no holidays in the file, it's priced with none, and the form and the printed request say so.
+- The file and today's date are read once, when the form opens.
