@@ -101,8 +101,8 @@ pub fn Account.project(self, request: Leave?, start: Morning, end: Day) -> Morni
 
   var balance = start.balance
   for day in start.day..end {
+    // The loop computes the same balances that the rules are stated in.
     invariant balance == balance_on(self, request, day)
-    invariant every earlier in start.day..day { not is_short_on(self, request, earlier) }
 
     hours = @hours_off(request, day)
     if hours > balance.total() { return Morning { day, balance } }

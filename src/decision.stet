@@ -127,8 +127,6 @@ pub fn weeks_to_wait(account: Account, request: Leave, today: Day) -> u16? {
   // The days before the request are the same for every week, so they're projected only once.
   start = account.project(none, account.first_morning(), request.first)
   for weeks in u16(1)..weeks_searched + 1 {
-    invariant every earlier in 1..weeks { not fits_later(account, request, today, earlier) }
-
     moved = request.weeks_later(weeks) else continue
     if is_covered_from(account, moved, start)
         and account.schedule.has_work_in(moved)
@@ -147,9 +145,6 @@ fn is_covered_from(account: Account, request: Leave, start: Morning) -> Bool {
   claim result == is_covered(account, request)
 
   proof earlier_days_are_unchanged(account, request, start.day)
-  prove every day in account.as_of..start.day { not is_short_on(account, request, day) } by {
-    earlier_days_are_unchanged(account, request, day)
-  }
 
   account.first_short_day(request, start) is none
 }

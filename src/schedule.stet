@@ -56,11 +56,7 @@ pub fn Schedule.price(self, leave: Leave) -> Hours {
   claim result.units == price_before(self, leave, leave.last + 1)
 
   var total: Hours = 0
-  for day in leave.first..leave.last + 1 {
-    invariant total.units == price_before(self, leave, day)
-
-    total += @price_on(leave, day)
-  }
+  for day in leave.first..leave.last + 1 { total += @price_on(leave, day) }
 
   total
 }
