@@ -1,11 +1,7 @@
 # Notes
 
 ## Open questions about the spec
-- **What if an approved vacation is uncovered even without the request?** The spec doesn't say whether the missing hours are unpaid or borrowed, so later balances are unknown. A request is only offered if everything is covered with it, and the form says that the trouble was there already.
-- **Does the cap count carryover?** Here it does. It stops earnings, and never takes away hours that she has.
-- **When are a month's hours earned?** On the 1st, in time to use that day. Those of 1 January belong to the new year.
-- **How far should the search for a later week go?** Some breaks can never be covered, so it has to stop. It tries 260 weeks, or five years, and says so if it finds nothing.
-- **Where does a request go?** The spec names no system to send it to. It's printed for her to send, and holds no hours until it's in her file as approved.
+None.
 
 ## Rules that must always hold
 1. I'm never given a request that I won't have the hours for, and I'm not refused one that I will.
@@ -16,6 +12,11 @@
 6. The week that's suggested is the earliest later one in which the same break is covered.
 
 ## Other rules
+- Requests are refused while an approved vacation stays short, even if it's short without them. The form then says that the trouble was there already.
+- The cap counts carryover. It stops earnings, and never takes away hours that she has.
+- A month's hours are earned on the 1st, in time to use that day. Those of 1 January belong to the new year.
+- The search for a later week tries 260 weeks, or five years, and says so if it finds nothing.
+- A request is printed for her to send, and holds no hours until it's in her file as approved.
 - On 1 January, all that's left of the year's hours becomes carryover, and older carryover is gone. When carryover expires on the eve of a 1st, it makes room under the cap for that day's earnings.
 - An expiry of `02-29` means the end of February in any year.
 - Leave is paid for day by day, so a long break can use hours that are earned during it, but can't borrow them earlier.
