@@ -39,6 +39,17 @@ pub fn account_with(
   }
 }
 
+// The account in examples/maya.json, whose own carryover is 24.
+pub fn example_account(carryover: Amount = 24) -> Account {
+  january = Leave { ..days("2027-01-21", "2027-01-22"), starts_at_midday: true }
+  var account = account_with(carryover, 14, [january, days("2027-05-24", "2027-06-02")])
+  for date in ["01-01", "01-18", "05-31", "06-18", "07-05", "09-06", "11-25", "12-24", "12-31"] {
+    account.schedule.holidays[day("2027-{date}")] = "Holiday"
+  }
+
+  account
+}
+
 // The file for `account_with(24, 10)`, with a vacation from midday on 24 May to 28 May.
 pub const account_json = `
   {

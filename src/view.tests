@@ -1,6 +1,7 @@
 // A Session runs the view with no terminal.
 import ./account { Account }
-import ./helpers { account_with, day, days }
+import ./hours { Hours }
+import ./helpers { account_with, day, days, example_account }
 
 const up = "\x1b[A"
 const down = "\x1b[B"
@@ -33,6 +34,24 @@ test "a covered request shows its price, its holiday and what it takes from carr
   expect screen.contains("Covered") and screen.contains("afternoon only")
   expect screen.contains("Cost      28 h") and screen.contains("Holidays  Presidents' Day")
   expect screen.contains("It takes 28 h, with 24 h from carryover. You'd come back to 16 h.")
+}
+
+test "the form and the request give the balance that she has when she's back at work" {
+  (carryover, keys, cost, balance) = each(
+    (60, "2027-03-29\r2027-03-31\r", 24, 44),
+    (24, "2027-03-31\r2027-03-31\r", 8, 44),
+    (24, "2027-03-31\r2027-03-31\rh", 4, 46),
+    (24, "2027-04-30\r2027-04-30\r", 4, 50),
+    (24, "2027-05-21\r2027-05-21\r", 4, 8),
+    (24, "2027-12-30\r2027-12-30\r", 8, 74),
+    (24, "2027-02-15\r2027-02-19\r", 28, 12),
+  )
+
+  account = example_account(Hours.units(100 * carryover))
+  screen = screen_after([keys], account)
+  expect screen.contains("Covered") and screen.contains("Cost      {cost} h")
+  expect screen.contains("You'd come back to {balance} h")
+  expect screen_after([keys, "\r"], account).contains("Balance after: {balance} h")
 }
 
 test "a request that runs out gets a later week, which w takes" {
