@@ -7,7 +7,8 @@ import ./balance { Balance, Policy }
 import ./decision
 import ./forecast { Forecast }
 import ./hours { Hours }
-import ./leave { Leave }
+import ./leave { Leave, last_calendar_day }
+import ./quote { Quote }
 import ./schedule { Schedule, Workday }
 
 type Grant { hours: Hours, expires: Date }
@@ -16,7 +17,9 @@ type Outcome {
   short: Hours = 0,
   requested: Hours = 0,
   is_booked_twice: Bool = false,
-  left_after: Hours = 0,
+  closings: List<Hours> = [],  // what's left as each month ends
+  back_in: Int? = none,        // a half day, numbered as in has_half
+  back_to: Hours = 0,
 }
 
 fn expiry(policy: Policy, year: Int) -> Date {
@@ -39,9 +42,15 @@ fn live_through(account: Account, request: Leave) -> Outcome {
     Grant { hours: account.opening.carryover, expires: expiry(policy, year) },
   ]
 
-  for day in account.as_of..=max(request.last, account.approved.map(v => v.last).max() else 0) {
+  last_planned = max(request.last, account.approved.map(v => v.last).max() else 0)
+  var is_break_over = false
+  for day in account.as_of..=last_calendar_day {
     date = Date.from_day_number(day)
     grants.retain(grant => grant.expires >= date and grant.hours > 0)
+    if date.day == 1 and day > account.as_of {
+      outcome.closings.push(grants.sum(grant => grant.hours))
+    }
+
     room = policy.cap - grants.sum(grant => grant.hours)
     if date.day == 1 and day > account.as_of and room > 0 {
       grants.push(Grant {
@@ -62,9 +71,17 @@ fn live_through(account: Account, request: Leave) -> Outcome {
       if is_requested { outcome.requested += hours }
       if is_requested and is_approved and hours > 0 { outcome.is_booked_twice = true }
       if is_requested or is_approved { outcome.short += draw(edit grants, hours) }
+      if is_requested and day == request.last { is_break_over = true }
+      if outcome.back_in is none {
+        outcome.back_to = grants.sum(grant => grant.hours)
+        if is_break_over and hours > 0 and not is_requested and not is_approved {
+          outcome.back_in = 2 * day + half
+        }
+      }
     }
 
-    if day == request.last { outcome.left_after = grants.sum(grant => grant.hours) }
+    // A break that costs nothing is never granted, and she may have no work to come back to.
+    if day >= last_planned and (outcome.back_in is not none or outcome.requested == 0) { break }
   }
 
   outcome
@@ -90,7 +107,10 @@ fn is_granted(account: Account, request: Leave) -> Bool {
 
 fn random_leave(edit rng: random.Rng, from: Int) -> Leave {
   first = from + rng.below(400)
-  last = first + rng.below(12)
+  random_halves(edit rng, first, first + rng.below(12))
+}
+
+fn random_halves(edit rng: random.Rng, first: Int, last: Int) -> Leave {
   starts_at_midday = rng.below(3) == 0
   ends_at_midday = rng.below(3) == 0 and not (first == last and starts_at_midday)
   Leave { first, last, starts_at_midday, ends_at_midday }
@@ -137,7 +157,10 @@ test "prices, decisions and forecasts agree with the model" (seed: u64) {
   forecast = Forecast.new(account, request)
   expect account.schedule.price(request) == outcome.requested
   expect (decision.refusal(account, request, account.as_of) is none) == is_granted(account, request)
-  expect forecast.short() == outcome.short and forecast.left_after == outcome.left_after
+  expect forecast.short() == outcome.short
+  for month, closing in outcome.closings {
+    expect forecast.months[month].closing.total() == closing
+  }
 
   // Every month's row adds up.
   var total = account.opening.total()
@@ -145,6 +168,30 @@ test "prices, decisions and forecasts agree with the model" (seed: u64) {
     total += row.earned - row.approved - row.requested + row.short - row.expired
     expect row.closing.total() == total
   }
+}
+
+// Breaks end close to an expiry, a new year or another 1st, with approved leave close behind.
+test "the balance that she comes back to agrees with the model" (seed: u64) {
+  var rng = random.new(seed)
+  var account = random_account(edit rng)
+  account.opening.current += 60
+  year = Date.from_day_number(account.as_of).year + rng.below(2)
+  turn = match rng.below(3) {
+    0 => expiry(account.policy, year)
+    1 => Date.of(year, 1, 1) else panic("that's a date")
+    else => Date.of(year, 1 + rng.below(12), 1) else panic("that's a date")
+  }
+
+  last = max(turn.day_number() + 1 - rng.below(5), account.as_of + 3)
+  request = Leave { first: last - 1 - rng.below(3), last, ends_at_midday: rng.below(2) == 0 }
+  for _ in 0..rng.below(3) {
+    first = last + rng.below(4)
+    account.approved.push(random_halves(edit rng, first, first + rng.below(3)))
+  }
+
+  outcome = live_through(account, request)
+  quote = Quote.new(account, account.as_of, request)
+  if is_granted(account, request) { expect quote.forecast.left_after == outcome.back_to }
 }
 
 test "the later week is the first that the model grants" {

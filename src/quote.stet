@@ -1,10 +1,11 @@
 // All that the form says about one request. It's worked out once for each change of dates, and
 // can't be changed afterward, so an answer is never shown beside the wrong dates.
-import ./account { Account }
+import ./account { Account, balance_on }
+import ./comeback { HalfDay, hours_at, is_back_at }
 import ./decision { Refusal, fits_later, is_acceptable }
 import ./forecast { Forecast }
 import ./hours { Hours }
-import ./leave { Day, Leave }
+import ./leave { Day, Leave, date_of }
 import ./schedule { takes_hours }
 
 pub type Quote {
@@ -19,6 +20,22 @@ pub type Quote {
   claim @price == @account.schedule.price(@request)
   claim (@refusal is none) == is_acceptable(@account, @request, @today)
   claim if @later is some(moved) { is_acceptable(@account, moved, @today) }
+
+  // The balance that she's told she'll come back to is the one that she has when she's back.
+  claim every start: HalfDay? {
+    if @refusal is none and is_back_at(@account, @request, start) {
+      @forecast.left_after == hours_at(@account, @request, start)
+    }
+  }
+
+  // The harm that must never happen: she's promised last year's hours after they've expired.
+  claim every back: HalfDay {
+    if @refusal is none
+        and is_back_at(@account, @request, back)
+        and @account.policy.is_past_expiry(date_of(back.day)) {
+      @forecast.left_after <= balance_on(@account, @request, back.day).current
+    }
+  }
 
 pub fn Quote.new(take account: Account, today: Day, request: Leave) -> Quote {
   claim identical(result.account, account) and result.today == today and result.request == request
