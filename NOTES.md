@@ -10,6 +10,7 @@ None.
 4. The hours that expire soonest are used first, and never after they expire.
 5. Earnings stop at the cap, and I lose hours only by using them or by their expiry.
 6. The week that's suggested is the earliest later one in which the same break is covered.
+7. The balance that I'm told I'll come back to is what I can spend when I'm back at work, and has no hour in it that has expired by then.
 
 ## Other rules
 - Requests are refused while an approved vacation stays short, even if it's short without them. The form then says that the trouble was there already.
@@ -23,6 +24,8 @@ None.
 - Approved leave before the balance's `as_of` is taken to be paid for already.
 - A request that shares working hours with an approved vacation is refused, and gets a later week. One that's in the past, or costs nothing, gets no suggestion.
 - A later week keeps the weekdays and half days, and is priced again, so a holiday can make it fit. A week in which the break would cost nothing is passed over.
+- She's back at the start of the first half day after the break that has scheduled hours, and is neither a holiday nor approved leave. That can be the same afternoon. The balance that she comes back to counts all that expires, is earned or goes on approved leave before then. It sets nothing aside for later vacations.
+- If the calendar ends before she's back, she's given no day, and the balance at the end of 31 December 9999. As in the forecast, that includes carryover that's good through that day.
 - In the forecast, missing hours are shown as short and the balance stays at 0. They aren't taken from later earnings.
 - A file is refused, with exit code 1, if it has an unknown field, a control character in a name, carryover that expired before `as_of`, over 12 hours in a half day, or an amount that's negative or over a million hours.
 - If a request touches a year that has no holidays in the file, it's priced with none, and the form and the printed request say so.

@@ -18,6 +18,10 @@ pub fn Account.is_approved(self, day: Day, half: Half) -> Bool {
   @approved.any(vacation => vacation.includes(day, half))
 }
 
+pub fn Account.is_at_work(self, day: Day, half: Half) -> Bool {
+  @schedule.hours(day, half) > 0 and not @is_approved(day, half)
+}
+
 fn Account.is_off(self, request: Leave?, day: Day, half: Half) -> Bool {
   @is_approved(day, half) or (request is some(leave) and leave.includes(day, half))
 }

@@ -1,9 +1,14 @@
 // When she's back at work after a break, and the hours that she has then.
-import ./account { Account, balance_on }
+import ./account { Account, balance_on, is_covered }
 import ./hours { Hours }
 import ./leave { Day, Half, Leave, last_calendar_day }
 
 pub data HalfDay { day: Day, half: Half }
+
+pub data Comeback {
+  start: HalfDay?,  // none if the calendar ends before she's back
+  hours: Hours,
+}
 
 // Whether this half day is after the break, and she's due at work in it.
 spec fn is_due_back(account: Account, request: Leave, day: Day, half: Half) -> Bool {
@@ -27,15 +32,45 @@ pub spec fn is_back_at(account: Account, request: Leave, start: HalfDay?) -> Boo
     and (back.half is :morning or not is_due_back(account, request, back.day, :morning))
 }
 
-// Her hours as she comes back. She was away for any earlier part of that day, or for the whole of
-// the calendar's last day, and has paid for the hours that she was to work in it.
+// Her hours as she comes back. If that's at midday, she has paid for the morning, and if it's
+// never, for all her leave on the calendar's last day.
 pub spec fn hours_at(account: Account, request: Leave, start: HalfDay?) -> Hours {
   day = start?.day else last_calendar_day
-  missed: Hours = match start?.half {
+  paid: Hours = match start?.half {
     some(:morning) => 0
     some(:afternoon) => account.schedule.hours(day, :morning)
-    none => account.schedule.hours(day, :morning) + account.schedule.hours(day, :afternoon)
+    none => account.hours_off(request, day)
   }
 
-  balance_on(account, request, day).total() - missed
+  balance_on(account, request, day).total() - paid
+}
+
+fn first_half_day_back(account: Account, request: Leave) -> HalfDay? {
+  claim is_back_at(account, request, result)
+
+  for day in request.last..last_calendar_day + 1 {
+    if day > request.last and account.is_at_work(day, :morning) {
+      return HalfDay { day, half: :morning }
+    }
+
+    if not request.includes(day, :afternoon) and account.is_at_work(day, :afternoon) {
+      return HalfDay { day, half: :afternoon }
+    }
+  }
+
+  none
+}
+
+pub fn Comeback.new(account: Account, request: Leave) -> Comeback {
+  proved require request.last >= account.as_of and is_covered(account, request)
+  claim is_back_at(account, request, result.start)
+  claim result.hours == hours_at(account, request, result.start)
+
+  start = first_half_day_back(account, request)
+  day = start?.day else last_calendar_day
+  hours = account.project(request, account.first_morning(), day).balance.total()
+  if start?.half == :morning { return Comeback { start, hours } }
+
+  // Otherwise all of that day's leave is behind her.
+  Comeback { start, hours: hours - account.hours_off(request, day) }
 }

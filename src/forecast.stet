@@ -19,7 +19,6 @@ pub data Month {
 pub data Forecast {
   months: List<Month> = [],
   carryover_used: Hours = 0,  // by the request
-  left_after: Hours = 0,      // at the end of the request's last day
 }
 
 // Runs from the date of her balance until a year after her last leave.
@@ -30,7 +29,6 @@ pub fn Forecast.new(account: Account, request: Leave) -> Forecast {
   var row = Month { month: date_of(account.as_of).year_month(), closing: account.opening }
   for day in account.as_of..=end {
     forecast.carryover_used += row.take_leave(account, request, day)
-    if day == request.last { forecast.left_after = row.closing.total() }
     if day == last_calendar_day { break }
 
     // Hours expire overnight, and are shown in the month in which they could last be used.

@@ -15,7 +15,7 @@ test "each month shows what was earned, taken and lost" {
   expect rows[2] == ("2027-03", [8, 2, 0, 8, 14, 78])
   expect rows[3] == ("2027-04", [10, 0, 0, 8, 0, 80])
   expect rows.last()?.0 == "2028-03"
-  expect forecast.carryover_used == 8 and forecast.left_after == 80 and forecast.short() == 0
+  expect forecast.carryover_used == 8 and forecast.short() == 0
 }
 
 test "missing hours are added up" {
@@ -25,5 +25,5 @@ test "missing hours are added up" {
 test "the forecast stops at the end of the calendar" {
   account = Account { ..account_with(0, 8), as_of: last_calendar_day }
   forecast = Forecast.new(account, days("9999-12-31", "9999-12-31"))
-  expect forecast.months.size == 1 and forecast.left_after == 4
+  expect forecast.months.size == 1 and forecast.months[0].closing.total() == 4
 }

@@ -149,6 +149,16 @@ fn random_account(edit rng: random.Rng) -> Account {
   Account { name: "Maya", schedule, policy, as_of, opening, approved }
 }
 
+fn expect_same_comeback(account: Account, request: Leave) {
+  outcome = live_through(account, request)
+  comeback = Quote.new(account, account.as_of, request).comeback
+  expect (comeback is not none) == is_granted(account, request)
+  if comeback is some(back) {
+    expect back.start.map(start => 2 * start.day + Int(start.half)) == outcome.back_in
+    expect back.hours == outcome.back_to
+  }
+}
+
 test "prices, decisions and forecasts agree with the model" (seed: u64) {
   var rng = random.new(seed)
   account = random_account(edit rng)
@@ -161,6 +171,8 @@ test "prices, decisions and forecasts agree with the model" (seed: u64) {
   for month, closing in outcome.closings {
     expect forecast.months[month].closing.total() == closing
   }
+
+  expect_same_comeback(account, request)
 
   // Every month's row adds up.
   var total = account.opening.total()
@@ -189,9 +201,7 @@ test "the balance that she comes back to agrees with the model" (seed: u64) {
     account.approved.push(random_halves(edit rng, first, first + rng.below(3)))
   }
 
-  outcome = live_through(account, request)
-  quote = Quote.new(account, account.as_of, request)
-  if is_granted(account, request) { expect quote.forecast.left_after == outcome.back_to }
+  expect_same_comeback(account, request)
 }
 
 test "the later week is the first that the model grants" {

@@ -1,7 +1,7 @@
 // All that the form says about one request. It's worked out once for each change of dates, and
 // can't be changed afterward, so an answer is never shown beside the wrong dates.
 import ./account { Account, balance_on }
-import ./comeback { HalfDay, hours_at, is_back_at }
+import ./comeback { Comeback, hours_at, is_back_at }
 import ./decision { Refusal, fits_later, is_acceptable }
 import ./forecast { Forecast }
 import ./hours { Hours }
@@ -15,6 +15,7 @@ pub type Quote {
   pub readonly price: Hours,
   pub readonly refusal: Refusal?,
   pub readonly later: Leave?,
+  pub readonly comeback: Comeback?,
   pub readonly forecast: Forecast,
 }
   claim @price == @account.schedule.price(@request)
@@ -22,18 +23,16 @@ pub type Quote {
   claim if @later is some(moved) { is_acceptable(@account, moved, @today) }
 
   // The balance that she's told she'll come back to is the one that she has when she's back.
-  claim every start: HalfDay? {
-    if @refusal is none and is_back_at(@account, @request, start) {
-      @forecast.left_after == hours_at(@account, @request, start)
-    }
+  claim (@comeback is none) == (@refusal is not none)
+  claim if @comeback is some(back) {
+    is_back_at(@account, @request, back.start)
+      and back.hours == hours_at(@account, @request, back.start)
   }
 
   // The harm that must never happen: she's promised last year's hours after they've expired.
-  claim every back: HalfDay {
-    if @refusal is none
-        and is_back_at(@account, @request, back)
-        and @account.policy.is_past_expiry(date_of(back.day)) {
-      @forecast.left_after <= balance_on(@account, @request, back.day).current
+  claim if @comeback is some(back) and back.start is some(start) {
+    if @account.policy.is_past_expiry(date_of(start.day)) {
+      back.hours <= balance_on(@account, @request, start.day).current
     }
   }
 
@@ -69,8 +68,9 @@ pub fn Quote.new(take account: Account, today: Day, request: Leave) -> Quote {
   }
 
   price = account.schedule.price(request)
+  comeback = if refusal is none { Comeback.new(account, request) } else { none }
   forecast = Forecast.new(account, request)
-  Quote { account, today, request, price, refusal, later, forecast }
+  Quote { account, today, request, price, refusal, later, comeback, forecast }
 }
 
 fn later_week(account: Account, request: Leave, today: Day) -> Leave? {

@@ -1,5 +1,6 @@
 // How dates, hours and answers are put into words.
 import zone
+import ./comeback { Comeback }
 import ./decision { Refusal, is_acceptable }
 import ./hours { Hours }
 import ./leave { Day, Leave, date_of }
@@ -50,9 +51,13 @@ fn price(quote: Quote) -> Text {
   "{in_hours(quote.price)}, with {in_hours(carryover)} from carryover"
 }
 
+fn comeback_of(quote: Quote) -> Comeback {
+  quote.comeback else panic("a request that wasn't refused has one")
+}
+
 fn good_news(quote: Quote) -> List<Text> {
   var lines: List<Text> = [
-    "It takes {price(quote)}. You'd come back to {in_hours(quote.forecast.left_after)}.",
+    "It takes {price(quote)}. You'd come back to {in_hours(comeback_of(quote).hours)}.",
   ]
 
   if quote.account.approved.any(vacation => vacation.last >= quote.request.first) {
@@ -110,6 +115,6 @@ pub fn letter(quote: Quote) -> List<Text> {
     "Last day:      {date(request.last)}, {part_of_day(request, request.last)}",
     "Leave used:    {price(quote)}",
     "Holidays:      {holidays(quote)}",
-    "Balance after: {in_hours(quote.forecast.left_after)}, as projected on {date(quote.today)}",
+    "Balance after: {in_hours(comeback_of(quote).hours)}, as projected on {date(quote.today)}",
   ]
 }
