@@ -67,7 +67,8 @@ test "the request is printed after the screen is put back" {
       Last day:      Thu 18 Feb 2027, morning only
       Leave used:    24 h, with 24 h from carryover
       Holidays:      Presidents' Day
-      Balance after: 20 h, as projected on Wed 6 Jan 2027
+      Back at work:  Thu 18 Feb 2027, in the afternoon
+      Balance then:  20 h, as projected on Wed 6 Jan 2027
 
       Once it's approved, add this to "approved" in your file:
       {"first":"2027-02-12","last":"2027-02-18","starts_at_midday":false,"ends_at_midday":true}

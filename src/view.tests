@@ -1,5 +1,6 @@
 // A Session runs the view with no terminal.
 import ./account { Account }
+import ./balance { Balance }
 import ./hours { Hours }
 import ./helpers { account_with, day, days, example_account }
 
@@ -33,25 +34,51 @@ test "a covered request shows its price, its holiday and what it takes from carr
   screen = screen_after([down.repeat(5), "h"])
   expect screen.contains("Covered") and screen.contains("afternoon only")
   expect screen.contains("Cost      28 h") and screen.contains("Holidays  Presidents' Day")
-  expect screen.contains("It takes 28 h, with 24 h from carryover. You'd come back to 16 h.")
+  expect screen.contains("It takes 28 h, with 24 h from carryover.")
+  expect screen.contains("You'd come back to 16 h on Mon 22 Feb 2027, in the morning.")
 }
 
-test "the form and the request give the balance that she has when she's back at work" {
-  (carryover, keys, cost, balance) = each(
-    (60, "2027-03-29\r2027-03-31\r", 24, 44),
-    (24, "2027-03-31\r2027-03-31\r", 8, 44),
-    (24, "2027-03-31\r2027-03-31\rh", 4, 46),
-    (24, "2027-04-30\r2027-04-30\r", 4, 50),
-    (24, "2027-05-21\r2027-05-21\r", 4, 8),
-    (24, "2027-12-30\r2027-12-30\r", 8, 74),
-    (24, "2027-02-15\r2027-02-19\r", 28, 12),
+test "the form and the request say when she's back at work, and her balance then" {
+  (carryover, keys, cost, back, balance) = each(
+    (60, "2027-03-29\r2027-03-31\r", 24, "Thu 1 Apr 2027, in the morning", 44),
+    (24, "2027-03-31\r2027-03-31\r", 8, "Thu 1 Apr 2027, in the morning", 44),
+    (24, "2027-03-31\r2027-03-31\rh", 4, "Wed 31 Mar 2027, in the afternoon", 46),
+    (24, "2027-04-30\r2027-04-30\r", 4, "Mon 3 May 2027, in the morning", 50),
+    (24, "2027-05-21\r2027-05-21\r", 4, "Thu 3 Jun 2027, in the morning", 8),
+    (24, "2027-12-30\r2027-12-30\r", 8, "Mon 3 Jan 2028, in the morning", 74),
+    (24, "2027-02-15\r2027-02-19\r", 28, "Mon 22 Feb 2027, in the morning", 12),
   )
 
   account = example_account(Hours.units(100 * carryover))
   screen = screen_after([keys], account)
   expect screen.contains("Covered") and screen.contains("Cost      {cost} h")
-  expect screen.contains("You'd come back to {balance} h")
-  expect screen_after([keys, "\r"], account).contains("Balance after: {balance} h")
+  expect screen.contains("You'd come back to {balance} h on {back}.")
+
+  review = screen_after([keys, "\r"], account)
+  expect review.contains("Back at work:  {back}") and review.contains("Balance then:  {balance} h,")
+}
+
+test "no day is named if the calendar ends before she's back" {
+  account = Account { ..account_with(0, 20), as_of: day("9999-12-30") }
+  expect screen_after(["\t9999-12-31\r"], account)
+    .contains("The calendar ends before you're back. You'd have 8 h at its end.")
+
+  review = screen_after(["\t9999-12-31\r\r"], account)
+  expect review.contains("Back at work:  Not before the calendar ends")
+    and review.contains("Balance then:  8 h,")
+}
+
+test "the longest figures can be read at 80 by 24, and take no row from the forecast" {
+  account = Account { ..maya(), opening: Balance { carryover: 999_999.75, current: 999_999.5 } }
+  keys = "2027-02-16\r2027-03-24\rh"
+  screen = screen_after([keys], account)
+  expect screen.contains("You'd come back to 1999807.25 h on Wed 24 Mar 2027, in the afternoon.")
+  expect screen.contains("Your approved vacations are still covered. Press Enter for the request.")
+  expect forecast_row(screen, "May 2027") is not none
+
+  review = screen_after([keys, "\r"], account)
+  expect review.contains("Back at work:  Wed 24 Mar 2027, in the afternoon")
+  expect review.contains("Balance then:  1999807.25 h,") and review.contains("Esc go back")
 }
 
 test "a request that runs out gets a later week, which w takes" {

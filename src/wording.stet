@@ -1,6 +1,6 @@
 // How dates, hours and answers are put into words.
 import zone
-import ./comeback { Comeback }
+import ./comeback { Comeback, HalfDay }
 import ./decision { Refusal, is_acceptable }
 import ./hours { Hours }
 import ./leave { Day, Leave, date_of }
@@ -55,17 +55,20 @@ fn comeback_of(quote: Quote) -> Comeback {
   quote.comeback else panic("a request that wasn't refused has one")
 }
 
-fn good_news(quote: Quote) -> List<Text> {
-  var lines: List<Text> = [
-    "It takes {price(quote)}. You'd come back to {in_hours(comeback_of(quote).hours)}.",
-  ]
+// Such as "Wed 31 Mar 2027, in the afternoon".
+fn half_day(start: HalfDay) -> Text { "{date(start.day)}, in the {start.half.name}" }
 
-  if quote.account.approved.any(vacation => vacation.last >= quote.request.first) {
-    lines.push("Your approved vacations are still covered.")
+// These are three lines at 80 columns, so that they take no row from the forecast.
+fn good_news(quote: Quote) -> List<Text> {
+  back = comeback_of(quote)
+  balance = match back.start {
+    some(start) => "You'd come back to {in_hours(back.hours)} on {half_day(start)}."
+    none => "The calendar ends before you're back. You'd have {in_hours(back.hours)} at its end."
   }
 
-  lines.push("Press Enter for the request to submit.")
-  lines
+  has_vacations = quote.account.approved.any(vacation => vacation.last >= quote.request.first)
+  vacations = if has_vacations { "Your approved vacations are still covered. " } else { "" }
+  ["It takes {price(quote)}.", balance, "{vacations}Press Enter for the request."]
 }
 
 fn explanation(reason: Refusal, short: Hours) -> List<Text> {
@@ -109,12 +112,15 @@ pub fn letter(quote: Quote) -> List<Text> {
   proved require is_acceptable(quote.account, quote.request, quote.today)
 
   request = quote.request
+  back = comeback_of(quote)
+  back_at = back.start.map(start => half_day(start)) else "Not before the calendar ends"
   [
     "Time off request from {quote.account.name}",
     "First day:     {date(request.first)}, {part_of_day(request, request.first)}",
     "Last day:      {date(request.last)}, {part_of_day(request, request.last)}",
     "Leave used:    {price(quote)}",
     "Holidays:      {holidays(quote)}",
-    "Balance after: {in_hours(comeback_of(quote).hours)}, as projected on {date(quote.today)}",
+    "Back at work:  {back_at}",
+    "Balance then:  {in_hours(back.hours)}, as projected on {date(quote.today)}",
   ]
 }
