@@ -38,9 +38,10 @@ def press(keyboard, keys, expected):
         assert select.select([keyboard], [], [], 60)[0], (expected, output)
         output += os.read(keyboard, 65536)
     print(f"{time.monotonic() - start:.2f} s for {keys}")
+    return output
 
 
-def request(years, first, far):
+def request(years, first, far, back):
     """Asks for a break from `first` to `far`, which is too long, and then for just the day `far`."""
     write_account(years)
     keyboard, terminal = pty.openpty()
@@ -53,11 +54,12 @@ def request(years, first, far):
         press(keyboard, b"", b"Time off for Maya")
         press(keyboard, b"%s\r%s\r\x0c" % (first, far), b"in any of the next 260 weeks")
         press(keyboard, b"%s\r\t%s\r\x0c" % (first, far), b"Press Enter for the request")
-        press(keyboard, b"\r\r", b'"first":"%s"' % far)
+        printed = press(keyboard, b"\r\r", b'"first":"%s"' % far)
+        assert b"Back at work:  %s\r\n" % back in printed, printed
         assert program.wait(60) == 0
     finally:
         program.kill()
 
 
-request(years=50, first=b"2070-06-03", far=b"2080-06-04")
-request(years=1, first=b"2030-06-04", far=b"9999-12-31")
+request(years=50, first=b"2070-06-03", far=b"2080-06-04", back=b"Wed 5 Jun 2080, in the morning")
+request(years=1, first=b"2030-06-04", far=b"9999-12-31", back=b"Not before the calendar ends")
