@@ -72,7 +72,22 @@ pub fn Balance.after_earning(self, policy: Policy, date: time.Date) -> Balance {
   Balance { ..self, current: @current + min(policy.earnings_on(date), room) }
 }
 
-// Expiry comes first, so hours that have just expired don't count toward the cap.
+// Returns what yesterday's closing balance has become by the morning of `date`.
 pub fn Balance.on_morning_of(self, policy: Policy, date: time.Date) -> Balance {
+  spec is_new_year = date.month == 1 and date.day == 1
+  spec has_expired = is_new_year or policy.is_past_expiry(date)
+
+  // The hours of 1 January belong to the new year, so they never become its carryover.
+  claim result.carryover
+    == if is_new_year { @current } else if has_expired { 0 } else { @carryover }
+
+  // Expiry comes first, so hours that have just expired don't count toward the cap.
+  spec kept = @current + if has_expired { 0 } else { @carryover }
+  claim result.carryover + result.current
+    == if date.day == 1 { max(kept, min(kept + policy.monthly_hours, policy.cap)) } else { kept }
+
+  // The harm that must never happen: she wakes up without some hours that were still good.
+  claim result.total() >= if has_expired { @current } else { @total() }
+
   @after_expiry(policy, date).after_earning(policy, date)
 }

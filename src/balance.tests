@@ -37,3 +37,8 @@ test "an expiry on 29 February ends with February in any year" {
   expect morning(each("2027-02-28", "2028-02-29"), 7, 0, leap).carryover == 7
   expect morning("2027-03-01", 7, 0, leap).carryover == 0
 }
+
+test "old carryover that's gone on 1 January makes room under the cap" {
+  all_year = Policy { ..usual, expiry_month: 12 }
+  expect morning("2028-01-01", 60, 40, all_year) == Balance { carryover: 40, current: 10 }
+}

@@ -2,7 +2,7 @@
 import ./account {
   Account, Morning, balance_on, earlier_days_are_unchanged, is_covered, is_projected, is_short_on,
 }
-import ./leave { Day, Leave }
+import ./leave { Day, Half, Leave }
 import ./schedule { takes_hours }
 
 pub type Refusal =
@@ -32,7 +32,11 @@ fn both_take(account: Account, a: Leave, b: Leave, day: Day) -> Bool {
 }
 
 spec fn clashes(account: Account, a: Leave, b: Leave) -> Bool {
-  any day in a.first..=a.last { both_take(account, a, b, day) }
+  any day in a.first..=a.last {
+    any half: Half {
+      a.includes(day, half) and b.includes(day, half) and account.schedule.hours(day, half) > 0
+    }
+  }
 }
 
 fn has_clash(account: Account, a: Leave, b: Leave) -> Bool {

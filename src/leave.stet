@@ -15,11 +15,23 @@ pub data Leave {
   ends_at_midday: Bool = false,
 } where first < last or (first == last and not (starts_at_midday and ends_at_midday))
 
-pub fn date_of(day: Day) -> time.Date { time.Date.from_day_number(day) }
+pub fn date_of(day: Day) -> time.Date {
+  claim result.day_number() == day
+
+  proof time.date_round_trip_from_day(day)
+
+  time.Date.from_day_number(day)
+}
 
 pub fn Leave.includes(self, day: Day, half: Half) -> Bool {
   claim if day < @first or day > @last { not result }
   claim if @first < day < @last { result }
+
+  // Counted in half days, a leave is one unbroken stretch.
+  claim result
+    == (2 * @first + (if @starts_at_midday { 1 } else { 0 })
+      <= 2 * day + (if half is :afternoon { 1 } else { 0 })
+      <= 2 * @last + (if @ends_at_midday { 0 } else { 1 }))
 
   is_worked = match half {
     :morning => day == @first and @starts_at_midday

@@ -10,11 +10,20 @@ pub data Schedule {
   holidays: Map<Day, Text> = Map(),
 }
 
-pub fn Schedule.workday(self, day: Day) -> Workday { @week[date_of(day).weekday() - 1] }
+pub fn Schedule.workday(self, day: Day) -> Workday {
+  // Day 4 is Monday 5 January 1970, and the week repeats from there in both directions.
+  claim result == @week[(day - 4).floor_mod(7)]
+
+  @week[date_of(day).weekday() - 1]
+}
 
 // Returns the hours that she's due to work in this half of the day.
 pub fn Schedule.hours(self, day: Day, half: Half) -> HalfDayHours {
-  claim if @holidays.has(day) { result == 0 }
+  claim if @holidays.has(day) {
+    result == 0
+  } else {
+    result == if half is :morning { @workday(day).morning } else { @workday(day).afternoon }
+  }
 
   if @holidays.has(day) { return 0 }
   match half {

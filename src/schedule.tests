@@ -1,4 +1,4 @@
-import ./helpers { days, usual_schedule }
+import ./helpers { day, days, usual_schedule }
 
 fn price(leave: Leave) -> Hours { usual_schedule().price(leave) }
 
@@ -27,4 +27,13 @@ test "only the first and last days are halved" {
 
 test "an afternoon that she never works is free" {
   expect price(Leave { ..days("2027-02-05", "2027-02-05"), starts_at_midday: true }) == 0
+}
+
+test "each weekday has its own hours, in any year" {
+  var schedule = Schedule { week: [Workday {}; 7] }
+  for at, edit workday in schedule.week { workday.morning = Hours(at + 1) }
+  monday = day(each("0000-01-03", "1969-12-29", "2027-01-04", "9999-12-20"))
+  for at in 0..7 {
+    expect schedule.hours(monday + at, :morning) == Hours(at + 1)
+  }
 }
