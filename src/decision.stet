@@ -120,7 +120,7 @@ pub spec fn fits_later(account: Account, request: Leave, today: Day, weeks: u16)
 pub fn weeks_to_wait(account: Account, request: Leave, today: Day) -> u16? {
   require request.first >= max(today, account.as_of)
   claim match result {
-    some(found) => found >= 1
+    some(found) => 1 <= found <= 260
       and fits_later(account, request, today, found)
       and every weeks in 1..found { not fits_later(account, request, today, weeks) }
     none => every weeks: u16 {

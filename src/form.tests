@@ -51,6 +51,14 @@ test "no week is suggested for dates that are past" {
   expect form.quote.refusal == :too_early(day("2027-01-06")) and form.quote.later is none
 }
 
+test "no week is suggested for a break that costs nothing, even if the next would be covered" {
+  var form = Form.new(account_with(0, 40), day("2027-02-08"))
+  form.switch_end()
+  form.move_days(-4)
+  expect form.quote.request == days("2027-02-15", "2027-02-15")
+  expect form.quote.refusal == :no_working_hours and form.quote.later is none
+}
+
 test "the break can't be moved off the calendar" {
   end = day("9999-12-31")
   var form = Form.new(Account { ..account_with(0, 0), as_of: end }, end)

@@ -22,6 +22,11 @@ pub type Quote {
   claim (@refusal is none) == is_acceptable(@account, @request, @today)
   claim if @later is some(moved) { is_acceptable(@account, moved, @today) }
 
+  // A request that's accepted, too early or free of cost gets no later week.
+  claim if @refusal is none or @request.first < max(@today, @account.as_of) or @price == 0 {
+    @later is none
+  }
+
   // The balance that she's told she'll come back to is the one that she has when she's back.
   claim (@comeback is none) == (@refusal is not none)
   claim if @comeback is some(back) {
@@ -39,9 +44,9 @@ pub type Quote {
 pub fn Quote.new(take account: Account, today: Day, request: Leave) -> Quote {
   claim identical(result.account, account) and result.today == today and result.request == request
 
-  // What's suggested is the same break, some whole weeks later.
+  // What's suggested is the same break, up to 260 whole weeks later.
   claim if result.later is some(moved) {
-    moved.first > request.first
+    request.first < moved.first <= request.first + 7 * 260
       and (moved.first - request.first) % 7 == 0
       and moved.last - moved.first == request.last - request.first
       and moved.starts_at_midday == request.starts_at_midday

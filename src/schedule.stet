@@ -63,6 +63,7 @@ spec fn price_before(schedule: Schedule, leave: Leave, end: Int) -> Int {
 
 pub fn Schedule.price(self, leave: Leave) -> Hours {
   claim result.units == price_before(self, leave, leave.last + 1)
+  claim (result > 0) == takes_hours(self, leave)
 
   var total: Hours = 0
   for day in leave.first..leave.last + 1 { total += @price_on(leave, day) }
