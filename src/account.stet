@@ -126,18 +126,19 @@ pub fn Account.end_of_plans(self, request: Leave?, from: Day) -> Day {
   end
 }
 
-// Returns the first day from `start` on that she can't pay for.
-pub fn Account.first_short_day(self, request: Leave?, start: Morning) -> Day? {
+// Returns the morning of the first day from `start` on that she can't pay for.
+pub fn Account.first_short_day(self, request: Leave?, start: Morning) -> Morning? {
   proved require is_projected(self, request, start)
   claim match result {
-    some(short) => short >= start.day
-      and is_short_on(self, request, short)
-      and every day in start.day..short { not is_short_on(self, request, day) }
+    some(short) => short.day >= start.day
+      and is_projected(self, request, short)
+      and is_short_on(self, request, short.day)
+      and every day in start.day..short.day { not is_short_on(self, request, day) }
     none => every day in start.day..=last_calendar_day { not is_short_on(self, request, day) }
   }
 
   reached = @project(request, start, @end_of_plans(request, start.day))
-  if @hours_off(request, reached.day) > reached.balance.total() { reached.day } else { none }
+  if @hours_off(request, reached.day) > reached.balance.total() { reached } else { none }
 }
 
 // A request changes nothing before it begins.

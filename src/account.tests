@@ -5,7 +5,7 @@ fn projected(account: Account, date: Str) -> Balance {
 }
 
 fn short_day(account: Account, request: Leave? = none) -> Day? {
-  account.first_short_day(request, account.first_morning())
+  account.first_short_day(request, account.first_morning())?.day
 }
 
 test "the balance goes through earnings, expiry, the cap and the new year" {

@@ -84,17 +84,21 @@ pub fn refusal(account: Account, request: Leave, today: Day) -> Refusal? {
   explain_shortage(account, request, short)
 }
 
-fn explain_shortage(account: Account, request: Leave, short: Day) -> Refusal {
-  if account.first_short_day(none, account.first_morning()) is some(day) {
-    return :already_short(vacation_on(account, day), day)
+fn explain_shortage(account: Account, request: Leave, short: Morning) -> Refusal {
+  if account.first_short_day(none, account.first_morning()) is some(without) {
+    return :already_short(unpaid_vacation(account, without), without.day)
   }
 
-  if account.schedule.price_on(request, short) > 0 { return :runs_out(short) }
-  :uncovers(vacation_on(account, short), short)
+  if account.schedule.price_on(request, short.day) > 0 { return :runs_out(short.day) }
+  :uncovers(unpaid_vacation(account, short), short.day)
 }
 
-fn vacation_on(account: Account, day: Day) -> Leave {
-  account.approved.first_where(vacation => account.schedule.price_on(vacation, day) > 0)
+// One vacation can end at midday as another begins, so it matters which half she can't pay for.
+fn unpaid_vacation(account: Account, short: Morning) -> Leave {
+  is_morning_short = account.is_approved(short.day, :morning)
+    and account.schedule.hours(short.day, :morning) > short.balance.total()
+  half: Half = if is_morning_short { :morning } else { :afternoon }
+  account.approved.first_where(vacation => vacation.includes(short.day, half))
     else panic("a day is only short if some leave takes hours from it")
 }
 

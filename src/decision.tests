@@ -33,6 +33,21 @@ test "a request isn't blamed for a vacation that was short already" {
     == :already_short(march, day("2027-03-03"))
 }
 
+test "if two vacations share the day that's short, the one that runs out is named" {
+  earlier = Leave { ..days("2027-01-18", "2027-01-19"), ends_at_midday: true }
+  later = Leave { ..days("2027-01-19", "2027-01-20"), starts_at_midday: true }
+  approved: List<Leave> = each([earlier, later], [later, earlier])
+  request = days("2027-01-11", "2027-01-12")
+  tuesday = day("2027-01-19")
+  expect on_6_january(account_with(0, 28, approved), request) == :uncovers(later, tuesday)
+  expect on_6_january(account_with(0, 27.99, approved), request) == :uncovers(earlier, tuesday)
+
+  november = days("2027-11-02", "2027-11-02")
+  expect on_6_january(account_with(0, 12, approved), november) == :already_short(later, tuesday)
+  expect on_6_january(account_with(0, 11.99, approved), november)
+    == :already_short(earlier, tuesday)
+}
+
 test "a request can share a day with a vacation, but not working hours" {
   vacation = Leave { ..days("2027-02-06", "2027-02-09"), ends_at_midday: true }
   account = account_with(0, 80, [vacation])
