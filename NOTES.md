@@ -13,8 +13,9 @@ None.
 7. The balance that I'm told I'll come back to is what I can spend when I'm back at work, and has no hour in it that has expired by then.
 
 ## Other rules
-- Requests are refused while an approved vacation stays short, even if it's short without them. The form then says that the trouble was there already.
-- A refusal for a shortage gives the first day that she can't pay for. If the request takes hours from that day, it says that she'd run out, even if the day is shared with an approved vacation. Otherwise it names the vacation whose half day is the first to go unpaid. Where several vacations would do, for a shortage or an overlap, it names the first in her file.
+- Requests are refused while an approved vacation stays short, even if it's short without them. The form then says that the trouble was there already, and gives the first day of approved leave that's short both with the request and without it. A request can also cover a short vacation, by making room under the cap, and that vacation is then never the reason for refusing it.
+- Any other refusal for a shortage gives the first day that she can't pay for. If the request takes hours from that day, it says that she'd run out, even if the day is shared with an approved vacation. Otherwise it names a vacation.
+- If two vacations share the day that's short, the one that's named has the first half day to go unpaid. Where several vacations would do, for a shortage or an overlap, it names the first in her file.
 - The cap counts carryover. It stops earnings, and never takes away hours that she has.
 - A month's hours are earned on the 1st, in time to use that day. Those of 1 January belong to the new year.
 - The search for a later week tries 260 weeks, or five years, and says so if it finds nothing.

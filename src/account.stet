@@ -141,6 +141,46 @@ pub fn Account.first_short_day(self, request: Leave?, start: Morning) -> Morning
   if @hours_off(request, reached.day) > reached.balance.total() { reached } else { none }
 }
 
+// Whether her approved leave on this day is more than she has, with the request and without it.
+pub spec fn stays_short_on(account: Account, request: Leave, day: Day) -> Bool {
+  is_short_on(account, none, day)
+    and account.hours_off(none, day) > balance_on(account, request, day).total()
+}
+
+// Returns the first day of approved leave that she can't pay for either way, with the larger of her
+// two balances. That can be the one with the request, since it makes room under the cap.
+pub fn Account.first_day_short_either_way(self, request: Leave) -> Morning? {
+  claim match result {
+    some(short) => short.day >= @as_of
+      and stays_short_on(self, request, short.day)
+      and short.balance.total() == max(
+        balance_on(self, none, short.day).total(),
+        balance_on(self, request, short.day).total(),
+      )
+      and every day in @as_of..short.day { not stays_short_on(self, request, day) }
+    none => every day in @as_of..=last_calendar_day { not stays_short_on(self, request, day) }
+  }
+
+  var with_request = @opening, without = @opening
+  end = @end_of_plans(none, @as_of)
+  for day in @as_of..=end {
+    invariant with_request == balance_on(self, request, day)
+      and without == balance_on(self, none, day)
+
+    approved = @hours_off(none, day)
+    balance = if with_request.total() > without.total() { with_request } else { without }
+    if approved > balance.total() { return Morning { day, balance } }
+    if day == end { break }
+
+    tomorrow = date_of(day + 1)
+    without = without.after_spending(approved).on_morning_of(@policy, tomorrow)
+    with_request =
+      with_request.after_spending(@hours_off(request, day)).on_morning_of(@policy, tomorrow)
+  }
+
+  none
+}
+
 // A request changes nothing before it begins.
 pub proof fn earlier_days_are_unchanged(account: Account, request: Leave, day: Day) {
   require day <= request.first

@@ -85,8 +85,8 @@ pub fn refusal(account: Account, request: Leave, today: Day) -> Refusal? {
 }
 
 fn explain_shortage(account: Account, request: Leave, short: Morning) -> Refusal {
-  if account.first_short_day(none, account.first_morning()) is some(without) {
-    return :already_short(unpaid_vacation(account, without), without.day)
+  if account.first_day_short_either_way(request) is some(anyway) {
+    return :already_short(unpaid_vacation(account, anyway), anyway.day)
   }
 
   if account.schedule.price_on(request, short.day) > 0 { return :runs_out(short.day) }

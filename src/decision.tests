@@ -33,6 +33,23 @@ test "a request isn't blamed for a vacation that was short already" {
     == :already_short(march, day("2027-03-03"))
 }
 
+// She's at the cap, so she earns nothing until April unless she first uses some carryover.
+test "a vacation that's only short without the request isn't the reason for refusing it" {
+  april = days("2027-04-05", "2027-04-07")
+  account = account_with(100, 0, [april])
+  expect on_6_january(account, days("2027-11-02", "2027-11-02"))
+    == :already_short(april, day("2027-04-06"))
+  expect on_6_january(account, days("2027-01-11", "2027-01-27")) is none
+  expect on_6_january(account, days("2027-01-11", "2027-01-28")) == :runs_out(day("2027-01-28"))
+}
+
+test "a request that covers one short vacation is still refused for another" {
+  may = days("2027-05-03", "2027-05-07")
+  account = account_with(100, 0, [days("2027-04-05", "2027-04-07"), may])
+  expect on_6_january(account, days("2027-01-11", "2027-01-27"))
+    == :already_short(may, day("2027-05-05"))
+}
+
 test "if two vacations share the day that's short, the one that runs out is named" {
   earlier = Leave { ..days("2027-01-18", "2027-01-19"), ends_at_midday: true }
   later = Leave { ..days("2027-01-19", "2027-01-20"), starts_at_midday: true }
