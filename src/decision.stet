@@ -1,8 +1,10 @@
 // Whether a request can be submitted, and if not, when it could be.
 import ./account {
   Account, Morning, balance_on, earlier_days_are_unchanged, is_covered, is_projected, is_short_on,
+  stays_short_on,
 }
-import ./leave { Day, Half, Leave }
+import ./hours { Hours }
+import ./leave { Day, Half, Leave, last_calendar_day }
 import ./schedule { takes_hours }
 
 pub type Refusal =
@@ -52,6 +54,9 @@ fn has_clash(account: Account, a: Leave, b: Leave) -> Bool {
 fn overlapped_vacation(account: Account, request: Leave) -> Leave? {
   claim (result is none)
     == every vacation in account.approved { not clashes(account, request, vacation) }
+  claim if result is some(vacation) {
+    account.approved.has(vacation) and clashes(account, request, vacation)
+  }
 
   for vacation in account.approved {
     if has_clash(account, request, vacation) { return vacation }
@@ -60,13 +65,62 @@ fn overlapped_vacation(account: Account, request: Leave) -> Leave? {
   none
 }
 
-// A request asks for working hours that she doesn't have off yet, and everything is covered with
-// it.
-pub spec fn is_acceptable(account: Account, request: Leave, today: Day) -> Bool {
+// The request isn't too early, and asks for working hours that she doesn't have off yet.
+spec fn has_valid_dates(account: Account, request: Leave, today: Day) -> Bool {
   request.first >= max(today, account.as_of)
     and takes_hours(account.schedule, request)
-    and (every vacation in account.approved { not clashes(account, request, vacation) })
-    and is_covered(account, request)
+    and every vacation in account.approved { not clashes(account, request, vacation) }
+}
+
+pub spec fn is_acceptable(account: Account, request: Leave, today: Day) -> Bool {
+  has_valid_dates(account, request, today) and is_covered(account, request)
+}
+
+// Whether this approved vacation takes working hours on `day` that `hours` don't stretch to. The
+// morning is paid for first.
+spec fn goes_unpaid(account: Account, vacation: Leave, day: Day, hours: Hours) -> Bool {
+  account.approved.has(vacation) and any half: Half {
+    vacation.includes(day, half)
+      and account.schedule.hours(day, half) > 0
+      and hours
+        < if half is :morning {
+          account.schedule.hours(day, :morning)
+        } else {
+          account.hours_off(none, day)
+        }
+  }
+}
+
+// `short` is the first day that she can't pay for, and no vacation stays short whatever she asks.
+spec fn is_to_blame(account: Account, request: Leave, short: Day) -> Bool {
+  short >= account.as_of
+    and is_short_on(account, request, short)
+    and (every day in account.as_of..short { not is_short_on(account, request, day) })
+    and every day in account.as_of..=last_calendar_day { not stays_short_on(account, request, day) }
+}
+
+// Whether all that `reason` tells her is true. Only one kind of reason is true of any request.
+pub spec fn is_true_reason(account: Account, request: Leave, today: Day, reason: Refusal) -> Bool {
+  earliest = max(today, account.as_of)
+  match reason {
+    :too_early(day) => day == earliest and request.first < earliest
+    :no_working_hours => request.first >= earliest and not takes_hours(account.schedule, request)
+    :overlaps(vacation) => request.first >= earliest
+      and account.approved.has(vacation)
+      and clashes(account, request, vacation)
+    :runs_out(day) => has_valid_dates(account, request, today)
+      and is_to_blame(account, request, day)
+      and account.schedule.price_on(request, day) > 0
+    :uncovers(vacation, day) => has_valid_dates(account, request, today)
+      and is_to_blame(account, request, day)
+      and account.schedule.price_on(request, day) == 0
+      and goes_unpaid(account, vacation, day, balance_on(account, request, day).total())
+    :already_short(vacation, short) => has_valid_dates(account, request, today)
+      and short >= account.as_of
+      and goes_unpaid(account, vacation, short, balance_on(account, none, short).total())
+      and goes_unpaid(account, vacation, short, balance_on(account, request, short).total())
+      and every day in account.as_of..short { not stays_short_on(account, request, day) }
+  }
 }
 
 // Returns why she can't submit this request, or none if she can.
@@ -74,6 +128,15 @@ pub fn refusal(account: Account, request: Leave, today: Day) -> Refusal? {
   claim (result is none) == is_acceptable(account, request, today)
   claim (result is some(:too_early(_))) == (request.first < max(today, account.as_of))
   claim if result is some(:no_working_hours) { not takes_hours(account.schedule, request) }
+  claim if result is some(reason) { is_true_reason(account, request, today, reason) }
+
+  // The harms that must never happen: she's told of a shortage on a day that she could pay for, or
+  // her request is blamed for a day that's short without it.
+  claim if result is some(:runs_out(day) | :uncovers(_, day) | :already_short(_, day)) {
+    is_short_on(account, request, day)
+  }
+
+  claim if result is some(:uncovers(_, day)) { not is_short_on(account, none, day) }
 
   earliest = max(today, account.as_of)
   if request.first < earliest { return :too_early(earliest) }
@@ -85,6 +148,8 @@ pub fn refusal(account: Account, request: Leave, today: Day) -> Refusal? {
 }
 
 fn explain_shortage(account: Account, request: Leave, short: Morning) -> Refusal {
+  proved require is_projected(account, request, short) and is_short_on(account, request, short.day)
+
   if account.first_day_short_either_way(request) is some(anyway) {
     return :already_short(unpaid_vacation(account, anyway), anyway.day)
   }
@@ -95,6 +160,10 @@ fn explain_shortage(account: Account, request: Leave, short: Morning) -> Refusal
 
 // One vacation can end at midday as another begins, so it matters which half she can't pay for.
 fn unpaid_vacation(account: Account, short: Morning) -> Leave {
+  proved require account.hours_off(none, short.day) > short.balance.total()
+  claim goes_unpaid(account, result, short.day, short.balance.total())
+  claim never panics
+
   is_morning_short = account.is_approved(short.day, :morning)
     and account.schedule.hours(short.day, :morning) > short.balance.total()
   half: Half = if is_morning_short { :morning } else { :afternoon }

@@ -2,7 +2,7 @@
 // can't be changed afterward, so an answer is never shown beside the wrong dates.
 import ./account { Account, balance_on }
 import ./comeback { Comeback, hours_at, is_back_at }
-import ./decision { Refusal, fits_later, is_acceptable }
+import ./decision { Refusal, fits_later, is_acceptable, is_true_reason }
 import ./forecast { Forecast }
 import ./hours { Hours }
 import ./leave { Day, Leave, date_of }
@@ -20,6 +20,7 @@ pub type Quote {
 }
   claim @price == @account.schedule.price(@request)
   claim (@refusal is none) == is_acceptable(@account, @request, @today)
+  claim if @refusal is some(reason) { is_true_reason(@account, @request, @today, reason) }
   claim if @later is some(moved) { is_acceptable(@account, moved, @today) }
 
   // A request that's accepted, too early or free of cost gets no later week.
