@@ -4,10 +4,10 @@ import random
 import time { Date }
 import ./account { Account }
 import ./balance { Balance, Policy }
-import ./decision
+import ./decision { Refusal }
 import ./forecast { Forecast }
 import ./hours { Hours }
-import ./leave { Leave, last_calendar_day }
+import ./leave { Day, Leave, last_calendar_day }
 import ./quote { Quote }
 import ./schedule { Schedule, Workday }
 
@@ -18,8 +18,12 @@ type Outcome {
   requested: Hours = 0,
   is_booked_twice: Bool = false,
   closings: List<Hours> = [],  // what's left as each month ends
-  back_in: Int? = none,        // a half day, numbered as in has_half
   back_to: Hours = 0,
+  // These are half days, numbered as in has_half.
+  back_in: Int? = none,
+  requested_halves: List<Int> = [],  // those that have working hours
+  first_short: Int? = none,
+  unpaid_vacation_halves: List<Int> = [],  // even if they came before the request on that day
 }
 
 fn expiry(policy: Policy, year: Int) -> Date {
@@ -33,7 +37,7 @@ fn has_half(leave: Leave, half: Int) -> Bool {
   first <= half <= last
 }
 
-fn live_through(account: Account, request: Leave) -> Outcome {
+fn live_through(account: Account, request: Leave?) -> Outcome {
   policy = account.policy
   year = Date.from_day_number(account.as_of).year
   var outcome = Outcome {}
@@ -42,7 +46,7 @@ fn live_through(account: Account, request: Leave) -> Outcome {
     Grant { hours: account.opening.carryover, expires: expiry(policy, year) },
   ]
 
-  last_planned = max(request.last, account.approved.map(v => v.last).max() else 0)
+  last_planned = max(request?.last else 0, account.approved.map(v => v.last).max() else 0)
   var is_break_over = false
   for day in account.as_of..=last_calendar_day {
     date = Date.from_day_number(day)
@@ -65,13 +69,21 @@ fn live_through(account: Account, request: Leave) -> Outcome {
       account.schedule.week[(day + 3) % 7]
     }
 
+    var left_for_vacations = grants.sum(grant => grant.hours)
     for half, hours in [workday.morning, workday.afternoon] {
       is_approved = account.approved.any(vacation => has_half(vacation, 2 * day + half))
-      is_requested = has_half(request, 2 * day + half)
+      is_requested = request is some(leave) and has_half(leave, 2 * day + half)
       if is_requested { outcome.requested += hours }
       if is_requested and is_approved and hours > 0 { outcome.is_booked_twice = true }
       if is_requested or is_approved { outcome.short += draw(edit grants, hours) }
-      if is_requested and day == request.last { is_break_over = true }
+      if is_requested and hours > 0 { outcome.requested_halves.push(2 * day + half) }
+      if outcome.short > 0 and outcome.first_short is none { outcome.first_short = 2 * day + half }
+      if is_approved and hours > 0 {
+        left_for_vacations -= hours
+        if left_for_vacations < 0 { outcome.unpaid_vacation_halves.push(2 * day + half) }
+      }
+
+      if is_requested and day == request?.last { is_break_over = true }
       if outcome.back_in is none {
         outcome.back_to = grants.sum(grant => grant.hours)
         if is_break_over and hours > 0 and not is_requested and not is_approved {
@@ -103,6 +115,32 @@ fn draw(edit grants: List<Grant>, hours: Hours) -> Hours {
 fn is_granted(account: Account, request: Leave) -> Bool {
   outcome = live_through(account, request)
   outcome.short == 0 and outcome.requested > 0 and not outcome.is_booked_twice
+}
+
+fn vacation_with(account: Account, half: Int) -> Leave {
+  account.approved.first_where(vacation => has_half(vacation, half)) else panic("it's approved")
+}
+
+fn reason_to_refuse(account: Account, request: Leave, today: Day) -> Refusal? {
+  if request.first < today or request.first < account.as_of {
+    return :too_early(max(today, account.as_of))
+  }
+
+  outcome = live_through(account, request)
+  if outcome.requested == 0 { return :no_working_hours }
+  for vacation in account.approved {
+    if outcome.requested_halves.any(half => has_half(vacation, half)) { return :overlaps(vacation) }
+  }
+
+  short = try outcome.first_short
+  for half in live_through(account, none).unpaid_vacation_halves {
+    if outcome.unpaid_vacation_halves.has(half) {
+      return :already_short(vacation_with(account, half), half / 2)
+    }
+  }
+
+  if outcome.requested_halves.any(half => half / 2 == short / 2) { return :runs_out(short / 2) }
+  :uncovers(vacation_with(account, short), short / 2)
 }
 
 fn random_leave(edit rng: random.Rng, from: Int) -> Leave {
@@ -149,6 +187,51 @@ fn random_account(edit rng: random.Rng) -> Account {
   Account { name: "Maya", schedule, policy, as_of, opening, approved }
 }
 
+// Returns an account whose approved leave takes about all that she'll have, and a request shortly
+// before that. Plans that are drawn one by one seldom compete for the same hours.
+fn tight_plans(edit rng: random.Rng) -> (Account, Leave) {
+  var account = Account { ..random_account(edit rng), approved: [] }
+  if account.opening.carryover > 0 and rng.below(3) == 0 {
+    account.opening = Balance { carryover: account.policy.cap }
+  }
+
+  first = account.as_of + rng.below(300)
+  request = random_halves(edit rng, first, first + rng.below(8))
+  start = request.last + if rng.below(5) == 0 { 0 } else { rng.below(100) }
+  long = Account { ..account, approved: [Leave { first: start, last: start + 90 }] }
+  short = live_through(long, none).first_short else (2 * start)
+  vacation = random_halves(edit rng, start, max(short / 2 + 1 - rng.below(5), start))
+  account.approved = [vacation]
+
+  // Half of the vacations are booked in two parts that meet at midday, in either order.
+  midday = vacation.last - rng.below(2)
+  if rng.below(2) == 0 and vacation.first < midday and not vacation.ends_at_midday {
+    account.approved = [
+      Leave { ..vacation, last: midday, ends_at_midday: true },
+      Leave { first: midday, last: vacation.last, starts_at_midday: true },
+    ]
+
+    rng.shuffle(edit account.approved)
+  }
+
+  (account, request)
+}
+
+fn loose_plans(edit rng: random.Rng) -> (Account, Leave) {
+  account = random_account(edit rng)
+  (account, random_leave(edit rng, account.as_of))
+}
+
+type Plans = loose | tight
+
+fn random_plans(plans: Plans, seed: u64) -> (Account, Leave) {
+  var rng = random.new(seed)
+  match plans {
+    :loose => loose_plans(edit rng)
+    :tight => tight_plans(edit rng)
+  }
+}
+
 fn expect_same_comeback(account: Account, request: Leave) {
   outcome = live_through(account, request)
   comeback = Quote.new(account, account.as_of, request).comeback
@@ -160,9 +243,7 @@ fn expect_same_comeback(account: Account, request: Leave) {
 }
 
 test "prices, decisions and forecasts agree with the model" (seed: u64) {
-  var rng = random.new(seed)
-  account = random_account(edit rng)
-  request = random_leave(edit rng, account.as_of)
+  (account, request) = random_plans(each(Plans.all), seed)
   outcome = live_through(account, request)
   forecast = Forecast.new(account, request)
   expect account.schedule.price(request) == outcome.requested
@@ -180,6 +261,35 @@ test "prices, decisions and forecasts agree with the model" (seed: u64) {
     total += row.earned - row.approved - row.requested + row.short - row.expired
     expect row.closing.total() == total
   }
+}
+
+test "the reason for a refusal agrees with the model" (seed: u64, days_on: i8) {
+  (account, request) = random_plans(each(Plans.all), seed)
+  today = account.as_of + days_on
+  expect decision.refusal(account, request, today) == reason_to_refuse(account, request, today)
+}
+
+// If a change to the drawing made some answer rare, the comparisons would pass without trying it.
+test "the drawn plans often reach each answer, and agree with the model there" {
+  var counts = Map<Text, Int>()
+  for seed in u64(0)..600 {
+    (account, request) = random_plans(:tight, seed)
+    reason = reason_to_refuse(account, request, account.as_of)
+    expect decision.refusal(account, request, account.as_of) == reason
+    answer: Text = if reason is some(refusal) { "{refusal}" } else { "accepted" }
+    counts.increment(answer.cut('(').0)
+    if live_through(account, none).short > 0
+        and reason is not some(:already_short(_, _) | :overlaps(_) | :no_working_hours) {
+      counts.increment("covers a short vacation")
+    }
+  }
+
+  expect counts["uncovers"] >= 100 and counts["accepted"] >= 100
+  for answer in ["runs_out", "already_short", "overlaps", "no_working_hours"] {
+    expect counts[answer] >= 25
+  }
+
+  expect counts["covers a short vacation"] >= 5
 }
 
 // Breaks end close to an expiry, a new year or another 1st, with approved leave close behind.
@@ -205,9 +315,7 @@ test "the balance that she comes back to agrees with the model" (seed: u64) {
 }
 
 test "the later week is the first that the model grants" {
-  var rng = random.new(each(0..60))
-  account = random_account(edit rng)
-  request = random_leave(edit rng, account.as_of)
+  (account, request) = random_plans(each(Plans.all), u64(each(0..60)))
   var expected: Int? = none
   for weeks in 1..=260 {
     moved = Leave { ..request, first: request.first + 7 * weeks, last: request.last + 7 * weeks }
