@@ -27,3 +27,17 @@ test "the forecast stops at the end of the calendar" {
   forecast = Forecast.new(account, days("9999-12-31", "9999-12-31"))
   expect forecast.months.size == 1 and forecast.months[0].closing.total() == 4
 }
+
+test "the request's share of carryover follows the order of the half days" {
+  monday = days("2027-01-11", "2027-01-11")
+  morning = Leave { ..monday, ends_at_midday: true }
+  afternoon = Leave { ..monday, starts_at_midday: true }
+  expect Forecast.new(account_with(5, 20, [afternoon]), morning).carryover_used == 4
+  expect Forecast.new(account_with(5, 20, [morning]), afternoon).carryover_used == 1
+}
+
+test "a break over the new year draws on the hours that have just been carried over" {
+  forecast = Forecast.new(account_with(0, 0), days("2027-12-30", "2028-01-03"))
+  expect forecast.carryover_used == 8
+  expect forecast.months[11].requested == 12 and forecast.months[12].requested == 8
+}

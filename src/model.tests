@@ -5,7 +5,7 @@ import time { Date }
 import ./account { Account }
 import ./balance { Balance, Policy }
 import ./decision { Refusal }
-import ./forecast { Forecast }
+import ./forecast { Forecast, Month }
 import ./hours { Hours }
 import ./leave { Day, Leave, last_calendar_day }
 import ./quote { Quote }
@@ -17,7 +17,8 @@ type Outcome {
   short: Hours = 0,
   requested: Hours = 0,
   is_booked_twice: Bool = false,
-  closings: List<Hours> = [],  // what's left as each month ends
+  months: List<Month> = [],   // those that have ended
+  from_carryover: Hours = 0,  // for the request
   back_to: Hours = 0,
   // These are half days, numbered as in has_half.
   back_in: Int? = none,
@@ -37,7 +38,8 @@ fn has_half(leave: Leave, half: Int) -> Bool {
   first <= half <= last
 }
 
-fn live_through(account: Account, request: Leave?) -> Outcome {
+// Goes on until her plans are over and she's back at work, and at least to `until`.
+fn live_through(account: Account, request: Leave?, until: Int = 0) -> Outcome {
   policy = account.policy
   year = Date.from_day_number(account.as_of).year
   var outcome = Outcome {}
@@ -48,19 +50,22 @@ fn live_through(account: Account, request: Leave?) -> Outcome {
 
   last_planned = max(request?.last else 0, account.approved.map(v => v.last).max() else 0)
   var is_break_over = false
+  var month = Month { month: Date.from_day_number(account.as_of).year_month() }
   for day in account.as_of..=last_calendar_day {
     date = Date.from_day_number(day)
+    month.expired += grants.filter(grant => grant.expires < date).sum(grant => grant.hours)
     grants.retain(grant => grant.expires >= date and grant.hours > 0)
     if date.day == 1 and day > account.as_of {
-      outcome.closings.push(grants.sum(grant => grant.hours))
-    }
-
-    room = policy.cap - grants.sum(grant => grant.hours)
-    if date.day == 1 and day > account.as_of and room > 0 {
-      grants.push(Grant {
-        hours: min(room, policy.monthly_hours),
-        expires: expiry(policy, date.year + 1),
+      held = grants.sum(grant => grant.hours)
+      carryover = expiring_in(grants, date.year)
+      outcome.months.push(Month {
+        ..month,
+        closing: Balance { carryover, current: held - carryover },
       })
+
+      earned = (policy.cap - held).clamp(0, policy.monthly_hours)
+      grants.push(Grant { hours: earned, expires: expiry(policy, date.year + 1) })
+      month = Month { month: date.year_month(), earned, over_cap: policy.monthly_hours - earned }
     }
 
     workday = if account.schedule.holidays.has(day) {
@@ -75,7 +80,17 @@ fn live_through(account: Account, request: Leave?) -> Outcome {
       is_requested = request is some(leave) and has_half(leave, 2 * day + half)
       if is_requested { outcome.requested += hours }
       if is_requested and is_approved and hours > 0 { outcome.is_booked_twice = true }
-      if is_requested or is_approved { outcome.short += draw(edit grants, hours) }
+      carryover = expiring_in(grants, date.year)
+      missing: Hours = if is_requested or is_approved { draw(edit grants, hours) } else { 0 }
+      outcome.short += missing
+      month.short += missing
+      if is_approved {
+        month.approved += hours
+      } else if is_requested {
+        month.requested += hours
+        outcome.from_carryover += carryover - expiring_in(grants, date.year)
+      }
+
       if is_requested and hours > 0 { outcome.requested_halves.push(2 * day + half) }
       if outcome.short > 0 and outcome.first_short is none { outcome.first_short = 2 * day + half }
       if is_approved and hours > 0 {
@@ -93,10 +108,17 @@ fn live_through(account: Account, request: Leave?) -> Outcome {
     }
 
     // A break that costs nothing is never granted, and she may have no work to come back to.
-    if day >= last_planned and (outcome.back_in is not none or outcome.requested == 0) { break }
+    if day >= max(last_planned, until) and (outcome.back_in is not none or outcome.requested == 0) {
+      break
+    }
   }
 
   outcome
+}
+
+// The hours that expire this year are last year's.
+fn expiring_in(grants: [Grant], year: Int) -> Hours {
+  grants.filter(grant => grant.expires.year == year).sum(grant => grant.hours)
 }
 
 // Returns the hours that no grant could pay for.
@@ -244,15 +266,15 @@ fn expect_same_comeback(account: Account, request: Leave) {
 
 test "prices, decisions and forecasts agree with the model" (seed: u64) {
   (account, request) = random_plans(each(Plans.all), seed)
-  outcome = live_through(account, request)
+  a_year_on = max(request.last, account.approved.map(v => v.last).max() else 0) + 365
+  month_after = Date.from_day_number(a_year_on).year_month().last_day().day_number() + 1
+  outcome = live_through(account, request, until: month_after)
   forecast = Forecast.new(account, request)
   expect account.schedule.price(request) == outcome.requested
   expect (decision.refusal(account, request, account.as_of) is none) == is_granted(account, request)
   expect forecast.short() == outcome.short
-  for month, closing in outcome.closings {
-    expect forecast.months[month].closing.total() == closing
-  }
-
+  expect forecast.carryover_used == outcome.from_carryover
+  expect forecast.months == outcome.months
   expect_same_comeback(account, request)
 
   // Every month's row adds up.
