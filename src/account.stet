@@ -120,6 +120,9 @@ pub fn Account.project(self, request: Leave?, start: Morning, end: Day) -> Morni
 pub fn Account.end_of_plans(self, request: Leave?, from: Day) -> Day {
   claim result >= from and every vacation in @approved { vacation.last <= result }
   claim if request is some(leave) { leave.last <= result }
+  claim result == from
+    or result == request?.last
+    or any vacation in @approved { vacation.last == result }
 
   var end = max(from, request?.last else from)
   for vacation in @approved { end = max(end, vacation.last) }

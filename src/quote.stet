@@ -3,7 +3,7 @@
 import ./account { Account, balance_on }
 import ./comeback { Comeback, hours_at, is_back_at }
 import ./decision { Refusal, fits_later, is_acceptable, is_true_reason }
-import ./forecast { Forecast }
+import ./forecast { Forecast, is_true_forecast }
 import ./hours { Hours }
 import ./leave { Day, Leave, date_of }
 import ./schedule { takes_hours }
@@ -27,6 +27,9 @@ pub type Quote {
   claim if @refusal is none or @request.first < max(@today, @account.as_of) or @price == 0 {
     @later is none
   }
+
+  // The forecast shows the same projection by which the request is decided.
+  claim is_true_forecast(@account, @request, @forecast)
 
   // The balance that she's told she'll come back to is the one that she has when she's back.
   claim (@comeback is none) == (@refusal is not none)
