@@ -66,7 +66,7 @@ fn overlapped_vacation(account: Account, request: Leave) -> Leave? {
 }
 
 // The request isn't too early, and asks for working hours that she doesn't have off yet.
-spec fn has_valid_dates(account: Account, request: Leave, today: Day) -> Bool {
+pub spec fn has_valid_dates(account: Account, request: Leave, today: Day) -> Bool {
   request.first >= max(today, account.as_of)
     and takes_hours(account.schedule, request)
     and every vacation in account.approved { not clashes(account, request, vacation) }

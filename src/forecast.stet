@@ -1,7 +1,11 @@
 // The projection month by month, to show her where the hours come from and where they go.
 import time
-import ./account { Account, balance_on, is_covered }
+import ./account { Account, balance_on }
 import ./balance { Balance }
+import ./figures {
+  carryover_share, closing_balance, leave_ends_with_her_plans, overall, requested_on, total,
+  total_before,
+}
 import ./hours { Hours }
 import ./leave { Day, Half, Leave, date_of, last_calendar_day }
 
@@ -19,73 +23,6 @@ pub data Month {
 pub data Forecast {
   months: List<Month> = [],
   carryover_used: Hours = 0,  // by the request
-}
-
-// What's left of a day's balance once its leave is paid for.
-spec fn evening_balance(account: Account, request: Leave, day: Day) -> Balance {
-  balance_on(account, request, day).after_spending(account.hours_off(request, day))
-}
-
-// The same, once the night's expiry has passed too. The calendar's last day has no night.
-spec fn closing_balance(account: Account, request: Leave, day: Day) -> Balance {
-  evening = evening_balance(account, request, day)
-  if day == last_calendar_day {
-    evening
-  } else {
-    evening.after_expiry(account.policy, date_of(day + 1))
-  }
-}
-
-// Her opening balance already has whatever she earned that day.
-spec fn earned_on(account: Account, request: Leave, day: Day) -> Hours {
-  if day <= account.as_of { return 0 }
-  balance_on(account, request, day).total() - closing_balance(account, request, day - 1).total()
-}
-
-// The hours that the request takes, apart from any that are approved already.
-spec fn requested_on(account: Account, request: Leave, day: Day) -> Hours {
-  account.hours_off(request, day) - account.hours_off(none, day)
-}
-
-// Carryover pays for the request as far as it goes, but an approved morning has it first.
-spec fn carryover_share(account: Account, request: Leave, day: Day, carryover: Hours) -> Hours {
-  before: Hours = if account.is_approved(day, :morning) {
-    account.schedule.hours(day, :morning)
-  } else {
-    0
-  }
-
-  min(requested_on(account, request, day), max(carryover - before, 0))
-}
-
-spec type Figure = earned | over_cap | approved | requested | short | expired | carryover_used
-
-// What one day adds to a figure. It's all read off `balance_on`, by which requests are decided.
-spec fn figure_on(account: Account, request: Leave, figure: Figure, day: Day) -> Hours {
-  balance = balance_on(account, request, day)
-  match figure {
-    :earned => earned_on(account, request, day)
-    :over_cap => if day > account.as_of and date_of(day).day == 1 {
-      account.policy.monthly_hours - earned_on(account, request, day)
-    } else {
-      0
-    }
-    :approved => account.hours_off(none, day)
-    :requested => requested_on(account, request, day)
-    :short => max(account.hours_off(request, day) - balance.total(), 0)
-    :expired => evening_balance(account, request, day).total()
-      - closing_balance(account, request, day).total()
-    :carryover_used => carryover_share(account, request, day, balance.carryover)
-  }
-}
-
-// A figure's total over the days in `first..end`, in hundredths of an hour.
-spec fn total(account: Account, request: Leave, figure: Figure, first: Day, end: Int) -> Int {
-  decreases max(end - first, 0)
-
-  if end <= first or end > last_calendar_day + 1 { return 0 }
-  total(account, request, figure, first, end - 1)
-    + figure_on(account, request, figure, end - 1).units
 }
 
 spec fn first_day_of(account: Account, month: time.YearMonth) -> Day {
@@ -124,15 +61,17 @@ spec fn has_each_month(account: Account, rows: [Month], end: Day) -> Bool {
     and every at, row in rows { first.months_until(row.month) == at }
 }
 
+// These two are in hundredths of an hour.
+pub spec fn hours_short(rows: [Month]) -> Int { rows.sum(row => row.short.units) }
+pub spec fn hours_requested(rows: [Month]) -> Int { rows.sum(row => row.requested.units) }
+
 pub spec fn is_true_forecast(account: Account, request: Leave, forecast: Forecast) -> Bool {
-  has_each_month(
-    account,
-    forecast.months,
-    min(account.end_of_plans(request, account.as_of) + 365, last_calendar_day),
-  )
+  a_year_on = min(account.end_of_plans(request, account.as_of) + 365, last_calendar_day)
+  has_each_month(account, forecast.months, a_year_on)
     and (every row in forecast.months { is_true_row(account, request, row) })
-    and forecast.carryover_used.units
-      == total(account, request, :carryover_used, account.as_of, request.last + 1)
+    and forecast.carryover_used.units == overall(account, request, :carryover_used)
+    and hours_short(forecast.months) == overall(account, request, :short)
+    and hours_requested(forecast.months) == overall(account, request, :requested)
 }
 
 // Runs from the date of her balance until a year after her last leave.
@@ -151,8 +90,11 @@ pub fn Forecast.new(account: Account, request: Leave) -> Forecast {
     invariant has_totals(account, request, row, day + 1, day)
     invariant every done in forecast.months { is_true_row(account, request, done) }
     invariant has_each_month(account, forecast.months + [row], day)
-    invariant forecast.carryover_used.units
-      == total(account, request, :carryover_used, account.as_of, min(day, request.last + 1))
+    invariant forecast.carryover_used.units == total_before(account, request, :carryover_used, day)
+    invariant hours_short(forecast.months) + row.short.units
+      == total_before(account, request, :short, day)
+    invariant hours_requested(forecast.months) + row.requested.units
+      == total_before(account, request, :requested, day)
 
     proof month_turns_on_the_first(day)
     forecast.carryover_used += row.take_leave(account, request, day)
@@ -169,6 +111,7 @@ pub fn Forecast.new(account: Account, request: Leave) -> Forecast {
     }
   }
 
+  proof leave_ends_with_her_plans(account, request, end, last_calendar_day + 1)
   forecast.months.push(row)
   forecast
 }
@@ -211,7 +154,11 @@ fn Month.take_leave(edit self, account: Account, request: Leave, day: Day) -> Ho
 }
 
 // Returns all the hours that she's missing for her plans.
-pub fn Forecast.short(self) -> Hours { @months.sum(month => month.short) }
+pub fn Forecast.short(self) -> Hours {
+  claim result.units == hours_short(@months)
+
+  @months.sum(month => month.short)
+}
 
 proof fn month_turns_on_the_first(day: Day) {
   spec month = date_of(day).year_month()

@@ -1,11 +1,12 @@
 // All that the form says about one request. It's worked out once for each change of dates, and
 // can't be changed afterward, so an answer is never shown beside the wrong dates.
-import ./account { Account, balance_on }
+import ./account { Account, balance_on, is_covered }
 import ./comeback { Comeback, hours_at, is_back_at }
-import ./decision { Refusal, fits_later, is_acceptable, is_true_reason }
-import ./forecast { Forecast, is_true_forecast }
+import ./decision { Refusal, fits_later, has_valid_dates, is_acceptable, is_true_reason }
+import ./figures
+import ./forecast { Forecast, hours_requested, hours_short, is_true_forecast }
 import ./hours { Hours }
-import ./leave { Day, Leave, date_of }
+import ./leave { Day, Leave, date_of, last_calendar_day }
 import ./schedule { takes_hours }
 
 pub type Quote {
@@ -30,6 +31,13 @@ pub type Quote {
 
   // The forecast shows the same projection by which the request is decided.
   claim is_true_forecast(@account, @request, @forecast)
+
+  // The harms that must never happen: the forecast hides a shortage or makes one up, charges the
+  // request something other than its price, or says that more than its price came from carryover.
+  claim (hours_short(@forecast.months) == 0) == is_covered(@account, @request)
+  claim if has_valid_dates(@account, @request, @today) {
+    hours_requested(@forecast.months) == @price.units and 0 <= @forecast.carryover_used <= @price
+  }
 
   // The balance that she's told she'll come back to is the one that she has when she's back.
   claim (@comeback is none) == (@refusal is not none)
@@ -79,6 +87,8 @@ pub fn Quote.new(take account: Account, today: Day, request: Leave) -> Quote {
   price = account.schedule.price(request)
   comeback = if refusal is none { Comeback.new(account, request) } else { none }
   forecast = Forecast.new(account, request)
+  proof figures.every_shortage_counts(account, request, last_calendar_day + 1)
+  proof figures.request_takes_its_price(account, request, today, last_calendar_day + 1)
   Quote { account, today, request, price, refusal, later, comeback, forecast }
 }
 

@@ -53,7 +53,7 @@ pub fn Schedule.price_on(self, leave: Leave, day: Day) -> DayHours {
 }
 
 // The price of the leave's days before `end`, in hundredths of an hour.
-spec fn price_before(schedule: Schedule, leave: Leave, end: Int) -> Int {
+pub spec fn price_before(schedule: Schedule, leave: Leave, end: Int) -> Int {
   claim result >= 0
   decreases max(end - leave.first, 0)
 
