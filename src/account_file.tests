@@ -1,4 +1,5 @@
-import ./helpers { account_json, account_with, days }
+import ./helpers { account_json, account_with, day, days }
+import ./hours { Hours }
 
 // Returns the complaint about the usual file after one edit.
 fn complaint(from: Str, to: Str) -> Text {
@@ -11,7 +12,51 @@ test "a file is read into an account" {
   expect parse(account_json) == account_with(24, 10, [vacation])
 }
 
+test "each figure of the file goes to its own place" {
+  account = parse(`
+    {
+      "name": "Ana",
+      "schedule": {
+        "sunday": {"morning": 7, "afternoon": 7.5}, "saturday": {"morning": 6, "afternoon": 6.5},
+        "friday": {"morning": 5, "afternoon": 5.5}, "thursday": {"morning": 4, "afternoon": 4.5},
+        "wednesday": {"morning": 3, "afternoon": 3.5}, "tuesday": {"morning": 2, "afternoon": 2.5},
+        "monday": {"morning": 1, "afternoon": 1.5}
+      },
+      "policy": {"monthly_hours": 13.33, "cap": 160, "carryover_expires": "06-09"},
+      "balance": {"as_of": "2027-02-03", "this_year": 0.07, "carryover": 1000000},
+      "approved": [
+        {"first": "2027-08-02", "last": "2027-08-04", "ends_at_midday": true},
+        {"first": "2026-12-28", "last": "2026-12-28"}
+      ],
+      "holidays": {"2028-01-01": "New Year", "2027-05-01": "May Day"}
+    }
+    `)
+
+  for at in 0..7 {
+    expect account.schedule.workday(day("2027-01-04") + at)
+      == Workday { morning: Hours(at + 1), afternoon: Hours(at + 1) + 0.5 }
+  }
+
+  expect account.name == "Ana" and account.as_of == day("2027-02-03")
+  expect account.policy == Policy { monthly_hours: 13.33, cap: 160, expiry_month: 6, expiry_day: 9 }
+  expect account.opening == Balance { carryover: 1_000_000, current: 0.07 }
+  expect account.approved == [
+    Leave { ..days("2027-08-02", "2027-08-04"), ends_at_midday: true },
+    days("2026-12-28", "2026-12-28"),
+  ]
+  expect account.schedule.holidays
+    == Map.of_pairs([(day("2027-05-01"), "May Day"), (day("2028-01-01"), "New Year")])
+}
+
+test "a list or a figure that's given twice doesn't replace the first" {
+  expect complaint(`"holidays"`, `"approved": [], "holidays"`).contains("approved")
+  expect complaint(`"cap": 100`, `"cap": 100, "cap": 200`).contains("cap")
+}
+
 test "a misspelled name isn't skipped" {
+  expect complaint("starts_at_midday", "starts_at_noon").contains("Did you mean starts_at_midday?")
+  expect complaint(`"carryover":`, `"carry_over":`).contains("Did you mean carryover?")
+  expect complaint(`{"morning": 4}`, `{"mornings": 4}`).contains("Did you mean morning?")
   expect complaint("approved", "aproved").contains("aproved")
   expect complaint("friday", "fri").contains("fri")
 }
@@ -20,6 +65,10 @@ test "numbers out of range, or too precise, are refused" {
   expect complaint(`"cap": 100`, each(`"cap": -1`, `"cap": 1000001`, `"cap": 1.005`))
     .contains("policy.cap")
   expect complaint(`{"morning": 4}`, `{"morning": 13}`).contains("schedule.friday.morning")
+  expect complaint(`{"morning": 4}`, `{"afternoon": -1}`).contains("schedule.friday.afternoon")
+  expect complaint(`"monthly_hours": 10`, `"monthly_hours": -1`).contains("policy.monthly_hours")
+  expect complaint(`"this_year": 10`, `"this_year": -1`).contains("balance.this_year")
+  expect complaint(`"carryover": 24`, `"carryover": -1`).contains("balance.carryover")
 }
 
 test "dates that make no sense are refused" {

@@ -1,4 +1,5 @@
 // These tests run the real main on a fake terminal. Time is simulated, so waiting takes no time.
+import clock { FakeClock }
 import sockets { FakeSignals }
 import system { FakeDisk, FakeEnv, FakeLog, FakeStdin, FakeStdout }
 import unix { FakeTerminal }
@@ -82,4 +83,26 @@ test "nothing is printed for a refused request, or one that she didn't confirm" 
   Stdin.after(1s, each("\r\rq", "wq", "w\r\x03"))
   _ = main()
   expect not Stdout.out.contains("Once it's approved")
+}
+
+// The clock says 09:00 UTC on 1 March 2027.
+test "without --today, it goes by the date where she is" with Clock = FakeClock.new() {
+  run_as_written()
+  (rule, today) = each(("HST10", "Sun 28 Feb 2027"), ("JST-9", "Mon 1 Mar 2027"))
+  Env.arguments = ["maya.json"]
+  Env.vars["TZ"] = rule
+  Stdin.after(1s, "q")
+  expect main() == 0 and Stdout.out.contains("Today is {today}")
+}
+
+test "it doesn't guess the date in a time zone that it doesn't know" {
+  run_as_written()
+  Env.arguments = ["maya.json"]
+  Env.vars["TZ"] = "Nowhere/Land"
+  expect main() == 1 and Log.lines.any(line => line.contains("give --today"))
+}
+
+test "a --today that isn't a date is refused" {
+  Env.arguments = ["maya.json", "--today", "2027-02-30"]
+  expect main() == 2
 }
