@@ -20,8 +20,17 @@ pub type Form {
   // Whatever keys she presses, only a request that wasn't refused gets past choosing.
   claim @stage is :choosing or @quote.refusal is none
 
+  // No key changes her account or today's date, or the dates of a request that she's looking over.
+  claim every method {
+    identical(@quote.account, old @quote.account)
+      and @quote.today == old @quote.today
+      and (@stage is :choosing or @quote.request == old @quote.request)
+  }
+
 // It opens on next week, from Monday to Friday.
 pub fn Form.new(take account: Account, today: Day) -> Form {
+  claim identical(result.quote.account, account) and result.quote.today == today
+
   earliest = max(today, account.as_of)
   monday = earliest + 8 - date_of(earliest).weekday()
   request = if Day.of(monday + 4) is some(friday) {
@@ -113,10 +122,14 @@ pub fn Form.toggle_half_day(edit self) {
 }
 
 pub fn Form.take_later_week(edit self) {
+  claim if (old @quote).later is some(moved) { @quote.request == moved and @quote.refusal is none }
+
   if @quote.later is some(moved) { @ask(moved) }
 }
 
 pub fn Form.review(edit self) {
+  claim (@stage is :reviewing) == (@quote.refusal is none)
+
   if @quote.refusal is none {
     @stage = :reviewing
   } else {

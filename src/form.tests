@@ -35,6 +35,9 @@ test "a single day keeps only one half" {
   expect form.quote.request == Leave { ..monday, starts_at_midday: true }
   form.toggle_half_day()
   expect form.quote.request == Leave { ..monday, ends_at_midday: true }
+  form.switch_end()
+  form.toggle_half_day()
+  expect form.quote.request == Leave { ..monday, starts_at_midday: true }
 }
 
 test "the suggested week can be taken, and is then covered" {

@@ -1,6 +1,6 @@
 // A Session runs the view with no terminal.
 import ./account { Account }
-import ./balance { Balance }
+import ./balance { Balance, Policy }
 import ./hours { Hours }
 import ./helpers { account_with, day, days, example_account }
 
@@ -104,6 +104,21 @@ test "each other refusal is explained" {
     .contains("It runs out on Wed 3 Mar 2027 even without this request.")
 }
 
+test "a vacation of one day is named by that day" {
+  account = account_with(0, 80, [days("2027-01-13", "2027-01-13")])
+  expect screen_after([], account).contains("It overlaps your approved vacation, Wed 13 Jan 2027.")
+}
+
+test "only the holidays that save her hours are counted" {
+  var account = account_with(0, 80)
+  for date in ["02-13", "02-17", "02-19", "02-22"] {
+    account.schedule.holidays[day("2027-{date}")] = "Closed"
+  }
+
+  screen = screen_after(["2027-02-12\r2027-02-19\r"], account)
+  expect screen.contains("Cost      20 h") and screen.contains("Holidays  3 are free")
+}
+
 test "it says so if her file has no holidays for the year" {
   expect screen_after([page_down.repeat(12)]).contains("None on file for 2028")
 }
@@ -167,6 +182,17 @@ test "the forecast shows earnings, expiry and missing hours" {
   expect forecast_row(screen, "Mar 2027") == "Mar 2027 +10 -24 30 ■■■■"
   expect forecast_row(screen, "Apr 2027") == "Apr 2027 +10 -36 4 ■"
   expect forecast_row(screen, "May 2027") == "May 2027 +10 -44 0 30 short"
+}
+
+test "each figure of the forecast stands under its own heading" {
+  account = account_with(30, 65, [days("2027-03-02", "2027-03-02")])
+  screen = screen_after(["2027-03-31\r2027-03-31\rh"], Account {
+    ..account,
+    policy: Policy { ..account.policy, cap: 107 },
+  })
+
+  expect screen.contains("Month      Earned Over cap Approved  Request  Expired  Balance")
+  expect screen.contains("Mar 2027       +2        8       -8       -4      -18       77")
 }
 
 test "the forecast scrolls, and stops at each end" {
