@@ -47,6 +47,14 @@ pub fn Account.hours_off(self, request: Leave?, day: Day) -> DayHours {
     result == if request is some(leave) { @schedule.price_on(leave, day) } else { 0 }
   }
 
+  // Two leaves that meet at midday are both paid for.
+  claim if (every half: Half {
+    (any vacation in @approved { vacation.includes(day, half) })
+      or (request is some(leave) and leave.includes(day, half))
+  }) {
+    result == @schedule.hours(day, :morning) + @schedule.hours(day, :afternoon)
+  }
+
   var total: Hours = 0
   if @is_off(request, day, :morning) { total += @schedule.hours(day, :morning) }
   if @is_off(request, day, :afternoon) { total += @schedule.hours(day, :afternoon) }

@@ -35,7 +35,7 @@ pub spec fn requested_on(account: Account, request: Leave, day: Day) -> Hours {
 
 // Carryover pays for the request as far as it goes, but an approved morning has it first.
 pub spec fn carryover_share(account: Account, request: Leave, day: Day, carryover: Hours) -> Hours {
-  before: Hours = if account.is_approved(day, :morning) {
+  before: Hours = if account.approved.any(vacation => vacation.includes(day, :morning)) {
     account.schedule.hours(day, :morning)
   } else {
     0
