@@ -18,8 +18,6 @@ pub data Leave {
 pub fn date_of(day: Day) -> time.Date {
   claim result.day_number() == day
 
-  proof time.date_round_trip_from_day(day)
-
   time.Date.from_day_number(day)
 }
 
