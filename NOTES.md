@@ -11,6 +11,8 @@ None.
 5. Earnings stop at the cap, and I lose hours only by using them or by their expiry.
 6. The week that's suggested is the earliest later one in which the same break is covered.
 7. The balance that I'm told I'll come back to is what I can spend when I'm back at work, and has no hour in it that has expired by then.
+8. The reason that I'm given for a refusal is true, and so are the day and the vacation that it names.
+9. The forecast, and the share of carryover in my request, come from the same projection that decides the request.
 
 ## Other rules
 - Requests are refused while an approved vacation stays short, even if it's short without them. The form then says that the trouble was there already, and gives the first day of approved leave that's short both with the request and without it. A request can also cover a short vacation, by making room under the cap, and that vacation is then never the reason for refusing it.
