@@ -172,6 +172,9 @@ pub fn Account.first_day_short_either_way(self, request: Leave) -> Morning? {
     none => every day in @as_of..=last_calendar_day { not stays_short_on(self, request, day) }
   }
 
+  // Usually nothing is short without the request, and one projection is enough to see that.
+  if @first_short_day(none, @first_morning()) is none { return none }
+
   var with_request = @opening, without = @opening
   end = @end_of_plans(none, @as_of)
   for day in @as_of..=end {
