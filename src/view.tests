@@ -123,6 +123,28 @@ test "it says so if her file has no holidays for the year" {
   expect screen_after([page_down.repeat(12)]).contains("None on file for 2028")
 }
 
+// 1 January 2029 is a Monday, and would be a holiday if her file went that far.
+test "the form and the request say so if the day that she's back has no holidays on file" {
+  var account = example_account()
+  account.schedule.holidays[day("2028-12-25")] = "Christmas"
+  keys = "2028-12-25\r2028-12-29\r"
+  screen = screen_after([keys], account)
+  expect screen.contains("on Mon 1 Jan 2029, in the morning.")
+  expect screen.contains("No holidays on file for 2029") and screen.contains("Holidays  Christmas")
+
+  review = screen_after([keys, "\r"], account)
+  expect review.contains("Holidays:      Christmas")
+  expect review.contains("Note:          No holidays on file for 2029")
+}
+
+// With Presidents' Day on file, the week of 21 February 2028 would be covered.
+test "it says so if the later week was sought in a year with no holidays on file" {
+  screen =
+    screen_after(["2027-11-01\r"], Account { ..account_with(0, 2), as_of: day("2027-11-01") })
+  expect screen.contains("Earliest later week: Mon 28 Feb to Fri 3 Mar 2028.")
+  expect screen.contains("No holidays on file for 2028")
+}
+
 test "a screen of any size can be drawn" (columns: u8, rows: u8) {
   var form = Form.new(maya(), day("2027-01-06"))
   var session = ui.Session.new((Int(columns), Int(rows)))
