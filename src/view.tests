@@ -1,8 +1,10 @@
 // A Session runs the view with no terminal.
+import random
 import ./account { Account }
 import ./balance { Balance, Policy }
 import ./hours { Hours }
 import ./helpers { account_with, day, days, example_account }
+import ./leave { Leave, date_of }
 
 const up = "\x1b[A"
 const down = "\x1b[B"
@@ -143,6 +145,48 @@ test "it says so if the later week was sought in a year with no holidays on file
     screen_after(["2027-11-01\r"], Account { ..account_with(0, 2), as_of: day("2027-11-01") })
   expect screen.contains("Earliest later week: Mon 28 Feb to Fri 3 Mar 2028.")
   expect screen.contains("No holidays on file for 2028")
+}
+
+// Leave of up to ten days that begins in 2027, 2028 or 2029, and often just before the year's end.
+fn random_leave(edit rng: random.Rng) -> Leave {
+  first = day("{2027 + rng.below(3)}-12-31") - rng.below(if rng.below(2) == 0 { 12 } else { 350 })
+  Leave { first, last: first + rng.below(10) }
+}
+
+// The harm that must never happen: she's given an answer with no warning, and it changes when she
+// adds the holidays of a year that her file had none for.
+test "an answer that would change with a missing year's holidays says so" {
+  var rng = random.new(u64(each(0..300)))
+  var account = account_with(0, Hours.units(100 * rng.below(60)))
+  account.policy.monthly_hours = Hours.units(100 * rng.below(8))
+  for _ in 0..rng.below(2) { account.approved.push(random_leave(edit rng)) }
+  request = random_leave(edit rng)
+  keys = "{date_of(request.first)}\r{date_of(request.last)}\r"
+
+  var completed = account, missing = List<Int>()
+  for year in 2028..=2035 {
+    if rng.below(2) == 0 {
+      account.schedule.holidays[day("{year}-12-25")] = "Christmas"
+      completed.schedule.holidays[day("{year}-12-25")] = "Christmas"
+    } else {
+      missing.push(year)
+      for at in day("{year}-01-01")..=day("{year}-12-31") {
+        if rng.below(2) == 0 { completed.schedule.holidays[at] = "Closed" }
+      }
+    }
+  }
+
+  told = Quote.new(account, day("2027-01-06"), request)
+  full = Quote.new(completed, day("2027-01-06"), request)
+  screen = screen_after([keys], account)
+  is_warned = missing.any(year => screen.contains("on file for {year}"))
+  expect is_warned
+    or (told.price, told.refusal, told.later, told.comeback, told.forecast)
+      == (full.price, full.refusal, full.later, full.comeback, full.forecast)
+
+  // No warning names a year that has holidays.
+  expect is_warned == screen.contains("on file for")
+  expect not screen_after([keys], completed).contains("on file for")
 }
 
 test "a screen of any size can be drawn" (columns: u8, rows: u8) {
