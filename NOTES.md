@@ -32,5 +32,5 @@ None.
 - If the calendar ends before she's back, she's given no day, and the balance at the end of 31 December 9999. As in the forecast, that includes carryover that's good through that day.
 - In the forecast, missing hours are shown as short and the balance stays at 0. They aren't taken from later earnings.
 - A file is refused, with exit code 1, if it has an unknown field, a control character in a name, carryover that expired before `as_of`, over 12 hours in a half day, or an amount that's negative or over a million hours.
-- If a request touches a year that has no holidays in the file, it's priced with none, and the form and the printed request say so. If only the day that she's back is in such a year, it's found with none, and there's no warning.
+- A year that has no holidays in the file is taken to have none. The form and the printed request name the first such year that the answer rests on: one with the request, the day that she's back, a later week that was tried, or approved leave from `as_of` on. One holiday is enough for a year to count as listed.
 - The file and today's date are read once, when the form opens.

@@ -95,3 +95,26 @@ pub fn Quote.new(take account: Account, today: Day, request: Leave) -> Quote {
 fn later_week(account: Account, request: Leave, today: Day) -> Leave? {
   request.weeks_later(try decision.weeks_to_wait(account, request, today))
 }
+
+// Returns the first year whose holidays could change some part of the answer, if her file has none.
+pub fn Quote.year_without_holidays(self) -> Int? {
+  var spans: List<(Day, Day)> = [(@request.first, @last_day_considered())]
+  for vacation in @account.approved {
+    if vacation.last >= @account.as_of {
+      spans.push((max(vacation.first, @account.as_of), vacation.last))
+    }
+  }
+
+  @account.schedule.year_without_holidays(spans)
+}
+
+// The answer looks past the request, for the day that she's back or for a later week.
+fn Quote.last_day_considered(self) -> Day {
+  if @comeback is some(back) and back.start is some(start) { return start.day }
+  if @later is some(moved) { return moved.last }
+  if @refusal is some(reason) and reason.may_pass_with_time() {
+    return min(@request.last + 7 * decision.weeks_searched, last_calendar_day)
+  }
+
+  @request.last
+}

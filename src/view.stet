@@ -105,16 +105,18 @@ fn field(title: Str, value: Str, style: Style = Style {}, is_marked: Bool = fals
 }
 
 fn answer_panel(quote: Quote) {
-  (title, style) = match quote.refusal {
+  (verdict, style) = match quote.refusal {
     none => ("Covered", Style { color: :green })
     some(:too_early(_) | :no_working_hours | :overlaps(_)) =>
       ("Check the dates", Style { color: :yellow })
     some(_) => ("Not covered", Style { color: :red })
   }
 
+  warning = quote.year_without_holidays().map(year => ". {wording.no_holidays(year)}") else ""
+
   // There are always three rows or more, so that what's below doesn't jump as she moves the dates.
   lines = wording.answer(quote)
-  ui.panel(title, padding: (1, 0), border_style: style, () => {
+  ui.panel("{verdict}{warning}", padding: (1, 0), border_style: style, () => {
     for line in lines { ui.text(line) }
     for _ in lines.size..3 { ui.label("") }
   })

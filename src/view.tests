@@ -147,6 +147,18 @@ test "it says so if the later week was sought in a year with no holidays on file
   expect screen.contains("No holidays on file for 2028")
 }
 
+test "there's no warning for a year that the answer doesn't reach, or that's paid for already" {
+  account =
+    account_with(0, 80, [days("2025-08-04", "2025-08-08"), days("2026-12-28", "2027-01-04")])
+  expect not screen_after([each("", "2027-12-20\r", "2027-12-20\r\r")], account)
+    .contains("on file for")
+}
+
+test "the request names a missing year just once" {
+  review = screen_after(["2028-02-07\r\r"])
+  expect review.contains("Holidays:      None on file for 2028") and not review.contains("Note:")
+}
+
 // Leave of up to ten days that begins in 2027, 2028 or 2029, and often just before the year's end.
 fn random_leave(edit rng: random.Rng) -> Leave {
   first = day("{2027 + rng.below(3)}-12-31") - rng.below(if rng.below(2) == 0 { 12 } else { 350 })
@@ -161,6 +173,9 @@ test "an answer that would change with a missing year's holidays says so" {
   account.policy.monthly_hours = Hours.units(100 * rng.below(8))
   for _ in 0..rng.below(2) { account.approved.push(random_leave(edit rng)) }
   request = random_leave(edit rng)
+
+  // With little time to save up, she often has to wait for a week in the next year.
+  if rng.below(2) == 0 { account.as_of = request.first - rng.below(10) }
   keys = "{date_of(request.first)}\r{date_of(request.last)}\r"
 
   var completed = account, missing = List<Int>()

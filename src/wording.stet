@@ -89,17 +89,18 @@ fn explanation(reason: Refusal, short: Hours) -> List<Text> {
   }
 }
 
+fn request_year_without_holidays(quote: Quote) -> Int? {
+  quote.account.schedule.year_without_holidays([(quote.request.first, quote.request.last)])
+}
+
+pub fn no_holidays(year: Int) -> Text { "No holidays on file for {year}" }
+
 // Says which holidays the break skips. Her file may not list every year's yet, and then the price
 // may be too high.
 pub fn holidays(quote: Quote) -> Text {
-  schedule = quote.account.schedule
-  for year in date_of(quote.request.first).year..=date_of(quote.request.last).year {
-    if not schedule.holidays.any((day, _) => date_of(day).year == year) {
-      return "None on file for {year}"
-    }
-  }
+  if request_year_without_holidays(quote) is some(year) { return "None on file for {year}" }
 
-  names = schedule.holidays_in(quote.request)
+  names = quote.account.schedule.holidays_in(quote.request)
   match names {
     [] => "None"
     [name] => name
@@ -114,7 +115,7 @@ pub fn letter(quote: Quote) -> List<Text> {
   request = quote.request
   back = comeback_of(quote)
   back_at = back.start.map(start => half_day(start)) else "Not before the calendar ends"
-  [
+  var lines: List<Text> = [
     "Time off request from {quote.account.name}",
     "First day:     {date(request.first)}, {part_of_day(request, request.first)}",
     "Last day:      {date(request.last)}, {part_of_day(request, request.last)}",
@@ -123,4 +124,11 @@ pub fn letter(quote: Quote) -> List<Text> {
     "Back at work:  {back_at}",
     "Balance then:  {in_hours(back.hours)}, as projected on {date(quote.today)}",
   ]
+
+  // The line for holidays may have named the year already.
+  if quote.year_without_holidays() is some(year) and year != request_year_without_holidays(quote) {
+    lines.push("Note:          {no_holidays(year)}")
+  }
+
+  lines
 }
