@@ -13,6 +13,9 @@ const left = "\x1b[D"
 const page_up = "\x1b[5~"
 const page_down = "\x1b[6~"
 
+// A terminal sends pasted text between these marks, and not as keys.
+fn pasted(text: Str) -> Text { "\x1b[200~{text}\x1b[201~" }
+
 fn maya() -> Account { account_with(24, 10, [days("2027-05-24", "2027-06-01")]) }
 
 fn render(edit session: ui.Session, edit form: Form) -> Text {
@@ -214,6 +217,11 @@ test "both dates can be typed, with or without dashes" {
   screen = screen_after(["2027-08-02", each("\r", "\t"), "20270811\r"])
   expect screen.contains("First day Mon 2 Aug 2027")
     and screen.contains("Last day  Wed 11 Aug 2027")
+}
+
+test "a date can be pasted" {
+  screen = screen_after(["w", pasted("2027-08-02"), "\r"])
+  expect screen.contains("First day Mon 2 Aug 2027") and not screen.contains("Ready to submit")
 }
 
 test "a date that's half typed can be corrected or dropped" {
