@@ -224,6 +224,20 @@ test "a date can be pasted" {
   expect screen.contains("First day Mon 2 Aug 2027") and not screen.contains("Ready to submit")
 }
 
+// It can be a whole date or a part of one, and has the form's own keys and line endings around it.
+test "a paste does just what typing its digits would" (choices: List<u8>, state: u8) {
+  characters = "0123456789012202-/ hwq[]\t\r\né٣".char_list()
+  var text = "", digits = ""
+  for choice in choices.first_items(24) {
+    char = characters[choice % characters.size]
+    text.push_char(char)
+    if char is '0'..='9' { digits.push_char(char) }
+  }
+
+  before = ["", "w", "\t", "2027", "w\r"][state % 5]
+  expect screen_after([before, pasted(text)]) == screen_after([before, digits])
+}
+
 test "a date that's half typed can be corrected or dropped" {
   expect screen_after(["202711\x7f"]).contains("First day 2027-1_-__")
   expect screen_after(["202711", "\x1b"]).contains("First day Mon 11 Jan 2027")
