@@ -63,6 +63,16 @@ fn handle_keys(edit form: Form) {
     if ui.is_pressed(:char(digit)) { form.type_digit(digit) }
   }
 
+  // Only a paste's digits count, so that a line ending in it can't submit a request.
+  ui.on_event(event => {
+    :paste(text) = event else return false
+    for char in text.chars {
+      if char is '0'..='9' { form.type_digit(char) }
+    }
+
+    true
+  })
+
   if ui.is_pressed(:backspace) { form.delete_digit() }
   if ui.is_pressed(:escape) { form.cancel_typing() }
   if ui.is_pressed(:enter) {
