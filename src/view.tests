@@ -219,6 +219,12 @@ test "both dates can be typed, with or without dashes" {
     and screen.contains("Last day  Wed 11 Aug 2027")
 }
 
+test "Tab sets a typed last day, and goes back to the first" {
+  screen = screen_after(["2027-08-02\t2027-08-06\t", "2027-09-06\r"])
+  expect screen.contains("First day Mon 6 Sep 2027")
+    and screen.contains("Last day  Fri 10 Sep 2027")
+}
+
 test "a date can be pasted" {
   screen = screen_after(["w", pasted("2027-08-02"), "\r"])
   expect screen.contains("First day Mon 2 Aug 2027") and not screen.contains("Ready to submit")
