@@ -326,3 +326,33 @@ test "no keys break the screen" (choices: List<u8>) {
     if session.has_quit() { break }
   }
 }
+
+// Whole dates are among the steps, since random digits seldom make one.
+fn random_keys(seed: u64) -> List<Text> {
+  dates: List<Text> = ["2027-01-08", "2027-08-04", "2027-02-30", "2"]
+  keys: List<Text> = ["\x7f", "\x1b", "\t", "\r", "h", "w", "[", "]", up, down, left, page_down]
+  steps = dates + keys
+  var rng = random.new(seed), chosen = List<Text>()
+  for _ in 0..25 { chosen.push(steps[rng.below(steps.size)]) }
+  chosen
+}
+
+fn press(edit form: Form, keys: Str) {
+  var session = ui.Session.new((80, 24))
+  session.send_keys(keys)
+  _ = render(edit session, edit form)
+}
+
+test "Tab always switches to the other day, unless it says why the typed date is refused" {
+  tab = each("\t", "\x1b[Z")  // The second is Shift-Tab.
+  var form = Form.new(maya(), day("2027-01-06"))
+  for keys in random_keys(u64(each(0..30))) {
+    press(edit form, keys)
+    if form.stage is not :choosing { continue }
+
+    var after = copy form
+    press(edit after, tab)
+    is_refused = after.is_typing() and not after.notice.is_empty()
+    expect (after.editing == form.editing) == is_refused
+  }
+}
