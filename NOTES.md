@@ -33,5 +33,6 @@ None.
 - In the forecast, missing hours are shown as short and the balance stays at 0. They aren't taken from later earnings.
 - A file is refused, with exit code 1, if it has an unknown field, a control character in a name, carryover that expired before `as_of`, over 12 hours in a half day, or an amount that's negative or over a million hours.
 - A year that has no holidays in the file is taken to have none. The form and the printed request name the first such year that the answer rests on: one with the request, the day that she's back, a later week that was tried, or approved leave from `as_of` on. One holiday is enough for a year to count as listed.
+- Enter and Tab set a date that she has typed. A key that changes the request in another way drops the digits.
 - Pasted text counts for its digits alone, as if she had typed them. Digits after a date's eighth are ignored.
 - The file and today's date are read once, when the form opens.

@@ -64,7 +64,9 @@ pub fn Form.edited_day(self) -> Day {
   }
 }
 
+// A date that she has typed is set first. If it's refused, she stays to correct it.
 pub fn Form.switch_end(edit self) {
+  if @is_typing() and not @set_typed_day() { return }
   @editing = if @editing is :first { :last } else { :first }
   @cancel_typing()
 }
@@ -170,12 +172,17 @@ pub fn Form.typed_date(self) -> Text {
   "{digits[..4]}-{digits[4..6]}-{digits[6..]}"
 }
 
-// A date that's refused stays, to be corrected. After the first day, she goes on to the last.
+// After the first day, she goes on to the last.
 pub fn Form.enter_typed_date(edit self) {
+  if @set_typed_day() { @editing = :last }
+}
+
+// Returns false if the date is refused. It then stays, to be corrected.
+fn Form.set_typed_day(edit self) -> Bool {
   date = time.Date.parse(@typed_date()) else {
     @notice = "{@typed_date()} isn't a date. Type a year, a month and a day, as in 2027-07-05."
-    return
+    return false
   }
 
-  if @set_day(date.day_number()) { @editing = :last }
+  @set_day(date.day_number())
 }

@@ -48,9 +48,7 @@ fn handle_keys(edit form: Form) {
 
   if ui.is_pressed(:page_up) { form.move_months(-1) }
   if ui.is_pressed(:page_down) { form.move_months(1) }
-  if ui.is_pressed(:tab) or ui.is_pressed(:tab, mods: :shift) {
-    if form.is_typing() { form.enter_typed_date() } else { form.switch_end() }
-  }
+  if ui.is_pressed(:tab) or ui.is_pressed(:tab, mods: :shift) { form.switch_end() }
 
   if ui.is_pressed(:char('h')) { form.toggle_half_day() }
   if ui.is_pressed(:char('w')) { form.take_later_week() }
