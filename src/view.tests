@@ -257,6 +257,12 @@ test "a date that's refused stays on the screen" {
   expect screen.contains("Last day  2027-01-10") and screen.contains("can't be before the first")
 }
 
+test "the complaint about a key is gone once another key works" {
+  keys = ["w\t", up, each("\r", "]")]
+  expect screen_after(keys[..2]).contains("can't be before the first")
+  expect not screen_after(keys).contains("can't be before the first")
+}
+
 test "the calendar marks each half day" {
   screen = screen_after(["2027-02-11\r\th\t"])
   expect screen.contains("Feb  1··  2··  3··  4··  5·   6    7 ")
