@@ -27,6 +27,13 @@ pub type Form {
       and (@stage is :choosing or @quote.request == old @quote.request)
   }
 
+  // A notice is only shown after a key that did nothing.
+  claim every method {
+    @notice.is_empty()
+      or (@stage, @editing, @top_month, @quote.request, @typed.size)
+        == old (@stage, @editing, @top_month, @quote.request, @typed.size)
+  }
+
 // It opens on next week, from Monday to Friday.
 pub fn Form.new(take account: Account, today: Day) -> Form {
   claim identical(result.quote.account, account) and result.quote.today == today
