@@ -62,6 +62,7 @@ fn month_before_request(quote: Quote) -> Size {
 
 pub fn Form.scroll_forecast(edit self, months: Int) {
   @top_month = (@top_month + months).clamp(0, @quote.forecast.months.size - 1)
+  @notice = ""
 }
 
 pub fn Form.edited_day(self) -> Day {
@@ -140,16 +141,16 @@ pub fn Form.review(edit self) {
   claim (@stage is :reviewing) == (@quote.refusal is none)
 
   if @quote.refusal is none {
-    @stage = :reviewing
+    (@stage, @notice) = (:reviewing, "")
   } else {
     @notice = "These dates can't be requested."
   }
 }
 
-pub fn Form.go_back(edit self) { @stage = :choosing }
+pub fn Form.go_back(edit self) { (@stage, @notice) = (:choosing, "") }
 
 pub fn Form.submit(edit self) {
-  if @stage is :reviewing { @stage = :submitted }
+  if @stage is :reviewing { (@stage, @notice) = (:submitted, "") }
 }
 
 fn Form.ask(edit self, request: Leave) {
