@@ -20,11 +20,13 @@ pub type Form {
   // Whatever keys she presses, only a request that wasn't refused gets past choosing.
   claim @stage is :choosing or @quote.refusal is none
 
-  // No key changes her account or today's date, or the dates of a request that she's looking over.
+  // No key changes her account or today's date. A request is only submitted from its review, which
+  // ends if the dates change.
   claim every method {
     identical(@quote.account, old @quote.account)
       and @quote.today == old @quote.today
       and (@stage is :choosing or @quote.request == old @quote.request)
+      and (@stage is not :submitted or (old @stage) is not :choosing)
   }
 
   // A notice is only shown after a key that did nothing.
