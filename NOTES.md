@@ -1,7 +1,7 @@
 # Notes
 
 ## Open questions about the spec
-None.
+- Should the request be printable to a file or a pipe? `tmp/main FILE > request.txt` is refused, since the form needs the terminal, so she copies the request from the screen. The alternative is to draw the form on the terminal and send only the request to the file.
 
 ## Rules that must always hold
 1. I'm never given a request that I won't have the hours for, and I'm not refused one that I will.
