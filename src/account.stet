@@ -12,29 +12,46 @@ pub data Account {
   as_of: Day,
   opening: Balance,
   approved: List<Leave> = [],
+  waiting: List<Leave> = [],  // requests that she has sent, which count as if they were approved
 } where opening.carryover == 0 or not policy.is_past_expiry(date_of(as_of))
+
+// All her vacations, approved or waiting. Only the forecast's columns tell the two kinds apart.
+pub spec fn planned(account: Account) -> [Leave] { account.approved + account.waiting }
+
+// The approved ones come first, so they're the first to be named.
+pub fn Account.vacations(self) -> List<Leave> {
+  claim result == planned(self)
+
+  @approved + @waiting
+}
 
 pub fn Account.is_approved(self, day: Day, half: Half) -> Bool {
   @approved.any(vacation => vacation.includes(day, half))
 }
 
+pub fn Account.is_planned(self, day: Day, half: Half) -> Bool {
+  claim result == any vacation in planned(self) { vacation.includes(day, half) }
+
+  @is_approved(day, half) or @waiting.any(vacation => vacation.includes(day, half))
+}
+
 pub fn Account.is_at_work(self, day: Day, half: Half) -> Bool {
-  @schedule.hours(day, half) > 0 and not @is_approved(day, half)
+  @schedule.hours(day, half) > 0 and not @is_planned(day, half)
 }
 
 fn Account.is_off(self, request: Leave?, day: Day, half: Half) -> Bool {
-  @is_approved(day, half) or (request is some(leave) and leave.includes(day, half))
+  @is_planned(day, half) or (request is some(leave) and leave.includes(day, half))
 }
 
 // Returns the leave that a day takes. A half day is paid for once, however many vacations have it.
 pub fn Account.hours_off(self, request: Leave?, day: Day) -> DayHours {
   claim result <= @schedule.hours(day, :morning) + @schedule.hours(day, :afternoon)
   claim if request is some(leave) { result >= @schedule.price_on(leave, day) }
-  claim every vacation in @approved { result >= @schedule.price_on(vacation, day) }
+  claim every vacation in planned(self) { result >= @schedule.price_on(vacation, day) }
 
   // A half day is never charged unless some leave takes it.
   claim every half: Half {
-    if not (any vacation in @approved { vacation.includes(day, half) })
+    if not (any vacation in planned(self) { vacation.includes(day, half) })
         and not (request is some(leave) and leave.includes(day, half)) {
       result
         <= @schedule.hours(day, :morning)
@@ -43,13 +60,13 @@ pub fn Account.hours_off(self, request: Leave?, day: Day) -> DayHours {
     }
   }
 
-  claim if (every vacation in @approved { @schedule.price_on(vacation, day) == 0 }) {
+  claim if (every vacation in planned(self) { @schedule.price_on(vacation, day) == 0 }) {
     result == if request is some(leave) { @schedule.price_on(leave, day) } else { 0 }
   }
 
   // Two leaves that meet at midday are both paid for.
   claim if (every half: Half {
-    (any vacation in @approved { vacation.includes(day, half) })
+    (any vacation in planned(self) { vacation.includes(day, half) })
       or (request is some(leave) and leave.includes(day, half))
   }) {
     result == @schedule.hours(day, :morning) + @schedule.hours(day, :afternoon)
@@ -61,7 +78,7 @@ pub fn Account.hours_off(self, request: Leave?, day: Day) -> DayHours {
   total
 }
 
-// Her balance on the morning of a day, if she takes the request and her approved vacations.
+// Her balance on the morning of a day, if she takes the request and her planned vacations.
 pub spec fn balance_on(account: Account, request: Leave?, day: Day) -> Balance {
   decreases max(day - account.as_of, 0)
 
@@ -126,14 +143,14 @@ pub fn Account.project(self, request: Leave?, start: Morning, end: Day) -> Morni
 
 // Returns a day, `from` or later, after which she has no leave planned.
 pub fn Account.end_of_plans(self, request: Leave?, from: Day) -> Day {
-  claim result >= from and every vacation in @approved { vacation.last <= result }
+  claim result >= from and every vacation in planned(self) { vacation.last <= result }
   claim if request is some(leave) { leave.last <= result }
   claim result == from
     or result == request?.last
-    or any vacation in @approved { vacation.last == result }
+    or any vacation in planned(self) { vacation.last == result }
 
   var end = max(from, request?.last else from)
-  for vacation in @approved { end = max(end, vacation.last) }
+  for vacation in @vacations() { end = max(end, vacation.last) }
   end
 }
 
@@ -152,13 +169,13 @@ pub fn Account.first_short_day(self, request: Leave?, start: Morning) -> Morning
   if @hours_off(request, reached.day) > reached.balance.total() { reached } else { none }
 }
 
-// Whether her approved leave on this day is more than she has, with the request and without it.
+// Whether her planned leave on this day is more than she has, with the request and without it.
 pub spec fn stays_short_on(account: Account, request: Leave, day: Day) -> Bool {
   is_short_on(account, none, day)
     and account.hours_off(none, day) > balance_on(account, request, day).total()
 }
 
-// Returns the first day of approved leave that she can't pay for either way, with the larger of her
+// Returns the first day of planned leave that she can't pay for either way, with the larger of her
 // two balances. That can be the one with the request, since it makes room under the cap.
 pub fn Account.first_day_short_either_way(self, request: Leave) -> Morning? {
   claim match result {
@@ -181,13 +198,13 @@ pub fn Account.first_day_short_either_way(self, request: Leave) -> Morning? {
     invariant with_request == balance_on(self, request, day)
       and without == balance_on(self, none, day)
 
-    approved = @hours_off(none, day)
+    needed = @hours_off(none, day)
     balance = if with_request.total() > without.total() { with_request } else { without }
-    if approved > balance.total() { return Morning { day, balance } }
+    if needed > balance.total() { return Morning { day, balance } }
     if day == end { break }
 
     tomorrow = date_of(day + 1)
-    without = without.after_spending(approved).on_morning_of(@policy, tomorrow)
+    without = without.after_spending(needed).on_morning_of(@policy, tomorrow)
     with_request =
       with_request.after_spending(@hours_off(request, day)).on_morning_of(@policy, tomorrow)
   }

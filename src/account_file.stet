@@ -21,6 +21,7 @@ data File {
   policy: PolicyEntry,
   balance: BalanceEntry,
   approved: List<Vacation>,
+  waiting: List<Vacation> = [],
   holidays: Map<time.Date, Name>,
 }
 
@@ -72,6 +73,7 @@ pub fn parse(contents: [u8]) -> Account {
     as_of: file.balance.as_of.day_number(),
     opening: Balance { carryover: file.balance.carryover, current: file.balance.this_year },
     approved: file.approved.map(vacation => vacation.to_leave()),
+    waiting: file.waiting.map(vacation => vacation.to_leave()),
   }
 }
 

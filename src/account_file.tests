@@ -48,6 +48,15 @@ test "each figure of the file goes to its own place" {
     == Map.of_pairs([(day("2027-05-01"), "May Day"), (day("2028-01-01"), "New Year")])
 }
 
+test "waiting requests are read as strictly as approved vacations" {
+  list =
+    `"waiting": [{"first": "2027-02-16", "last": "2027-02-18", "ends_at_midday": true}], "name"`
+  expect parse(account_json.replace(`"name"`, list)).waiting
+    == [Leave { ..days("2027-02-16", "2027-02-18"), ends_at_midday: true }]
+  expect complaint(`"name"`, list.replace("02-18", "02-15")).contains("must end after it starts")
+  expect complaint(`"name"`, list.replace("waiting", "wating")).contains("Did you mean waiting?")
+}
+
 test "a list or a figure that's given twice doesn't replace the first" {
   expect complaint(`"holidays"`, `"approved": [], "holidays"`).contains("approved")
   expect complaint(`"cap": 100`, `"cap": 100, "cap": 200`).contains("cap")

@@ -1,5 +1,5 @@
 // When she's back at work after a break, and the hours that she has then.
-import ./account { Account, balance_on, is_covered }
+import ./account { Account, balance_on, is_covered, planned }
 import ./hours { Hours }
 import ./leave { Day, Half, Leave, last_calendar_day }
 
@@ -14,7 +14,7 @@ pub data Comeback {
 spec fn is_due_back(account: Account, request: Leave, day: Day, half: Half) -> Bool {
   (day > request.last or (day == request.last and request.ends_at_midday and half is :afternoon))
     and account.schedule.hours(day, half) > 0
-    and every vacation in account.approved { not vacation.includes(day, half) }
+    and every vacation in planned(account) { not vacation.includes(day, half) }
 }
 
 spec fn is_away_before(account: Account, request: Leave, end: Int) -> Bool {

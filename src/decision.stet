@@ -1,7 +1,7 @@
 // Whether a request can be submitted, and if not, when it could be.
 import ./account {
   Account, Morning, balance_on, earlier_days_are_unchanged, is_covered, is_projected, is_short_on,
-  stays_short_on,
+  planned, stays_short_on,
 }
 import ./hours { Hours }
 import ./leave { Day, Half, Leave, last_calendar_day }
@@ -10,9 +10,9 @@ import ./schedule { takes_hours }
 pub type Refusal =
   | too_early(Day)  // the first day that she can ask for
   | no_working_hours
-  | overlaps(Leave)            // an approved vacation
+  | overlaps(Leave)            // a vacation, which is approved or waiting
   | runs_out(Day)              // a day of the request
-  | uncovers(Leave, Day)       // an approved vacation, and the day on which it would run out
+  | uncovers(Leave, Day)       // a vacation, and the day on which it would run out
   | already_short(Leave, Day)  // the same, but it runs out even without the request
 
 // Whether to look for a later week. Dates that are past, or that cost nothing, are just a mistake.
@@ -53,12 +53,12 @@ fn has_clash(account: Account, a: Leave, b: Leave) -> Bool {
 
 fn overlapped_vacation(account: Account, request: Leave) -> Leave? {
   claim (result is none)
-    == every vacation in account.approved { not clashes(account, request, vacation) }
+    == every vacation in planned(account) { not clashes(account, request, vacation) }
   claim if result is some(vacation) {
-    account.approved.has(vacation) and clashes(account, request, vacation)
+    planned(account).has(vacation) and clashes(account, request, vacation)
   }
 
-  for vacation in account.approved {
+  for vacation in account.vacations() {
     if has_clash(account, request, vacation) { return vacation }
   }
 
@@ -69,17 +69,17 @@ fn overlapped_vacation(account: Account, request: Leave) -> Leave? {
 pub spec fn has_valid_dates(account: Account, request: Leave, today: Day) -> Bool {
   request.first >= max(today, account.as_of)
     and takes_hours(account.schedule, request)
-    and every vacation in account.approved { not clashes(account, request, vacation) }
+    and every vacation in planned(account) { not clashes(account, request, vacation) }
 }
 
 pub spec fn is_acceptable(account: Account, request: Leave, today: Day) -> Bool {
   has_valid_dates(account, request, today) and is_covered(account, request)
 }
 
-// Whether this approved vacation takes working hours on `day` that `hours` don't stretch to. The
+// Whether this planned vacation takes working hours on `day` that `hours` don't stretch to. The
 // morning is paid for first.
 spec fn goes_unpaid(account: Account, vacation: Leave, day: Day, hours: Hours) -> Bool {
-  account.approved.has(vacation) and any half: Half {
+  planned(account).has(vacation) and any half: Half {
     vacation.includes(day, half)
       and account.schedule.hours(day, half) > 0
       and hours
@@ -106,7 +106,7 @@ pub spec fn is_true_reason(account: Account, request: Leave, today: Day, reason:
     :too_early(day) => day == earliest and request.first < earliest
     :no_working_hours => request.first >= earliest and not takes_hours(account.schedule, request)
     :overlaps(vacation) => request.first >= earliest
-      and account.approved.has(vacation)
+      and planned(account).has(vacation)
       and clashes(account, request, vacation)
     :runs_out(day) => has_valid_dates(account, request, today)
       and is_to_blame(account, request, day)
@@ -164,22 +164,36 @@ fn unpaid_vacation(account: Account, short: Morning) -> Leave {
   claim goes_unpaid(account, result, short.day, short.balance.total())
   claim never panics
 
-  is_morning_short = account.is_approved(short.day, :morning)
+  is_morning_short = account.is_planned(short.day, :morning)
     and account.schedule.hours(short.day, :morning) > short.balance.total()
   half: Half = if is_morning_short { :morning } else { :afternoon }
-  account.approved.first_where(vacation => vacation.includes(short.day, half))
+  account.vacations().first_where(vacation => vacation.includes(short.day, half))
     else panic("a day is only short if some leave takes hours from it")
 }
 
 // The harm that must never happen: with a request that wasn't refused, she comes to a day of an
-// approved vacation, or of the request, and doesn't have the hours for it.
+// approved vacation, a waiting request or this one, and doesn't have the hours for it.
 pub proof fn no_vacation_is_left_unpaid(account: Account, request: Leave, today: Day, day: Day) {
   require refusal(account, request, today) is none, day >= account.as_of
-  claim every vacation in account.approved {
+  claim every vacation in account.approved + account.waiting {
     account.schedule.price_on(vacation, day) <= balance_on(account, request, day).total()
   }
 
   claim account.schedule.price_on(request, day) <= balance_on(account, request, day).total()
+}
+
+// The harm that must never happen: a request that wasn't refused asks again for working hours that
+// she has been given, or is waiting for.
+pub proof fn no_hour_is_promised_twice(
+  account: Account,
+  request: Leave,
+  today: Day,
+  day: Day,
+  half: Half,
+) {
+  require refusal(account, request, today) is none
+  require request.includes(day, half), account.schedule.hours(day, half) > 0
+  claim every vacation in account.approved + account.waiting { not vacation.includes(day, half) }
 }
 
 // Some breaks are never covered, so the search for a later week stops after five years.

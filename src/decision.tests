@@ -120,3 +120,26 @@ test "the search stops at the end of the calendar" {
   account = Account { ..account_with(0, 0), as_of: day("9999-12-02") }
   expect wait(account, days("9999-12-06", "9999-12-06")) is none
 }
+
+test "an approved vacation is named before a waiting request, and then the first in her file" {
+  (early, middle, late) = (
+    days("2027-03-01", "2027-03-03"),
+    days("2027-03-02", "2027-03-03"),
+    days("2027-03-03", "2027-03-03"),
+  )
+
+  var account = Account { ..account_with(0, 0, [late]), waiting: [middle, early] }
+  (week, january) = (days("2027-03-01", "2027-03-05"), days("2027-01-11", "2027-01-11"))
+  account.opening.current = 8
+  expect on_6_january(account, week) == :overlaps(late)
+  expect on_6_january(account, january) == :uncovers(late, late.first)
+
+  account.approved = []
+  expect on_6_january(account, week) == :overlaps(middle)
+  expect on_6_january(account, january) == :uncovers(middle, late.first)
+}
+
+test "a waiting request goes on counting after its dates have passed" {
+  account = Account { ..account_with(0, 15), waiting: [days("2027-01-04", "2027-01-04")] }
+  expect on_6_january(account, days("2027-01-11", "2027-01-11")) == :runs_out(day("2027-01-11"))
+}

@@ -1,10 +1,10 @@
 // What the forecast's figures mean. They're all read off `balance_on`, by which requests are
 // decided. This module has no code, and only claims use it.
-import ./account { Account, balance_on, is_short_on }
+import ./account { Account, balance_on, is_short_on, planned }
 import ./balance { Balance }
 import ./decision { has_valid_dates }
 import ./hours { Hours }
-import ./leave { Day, Leave, date_of, last_calendar_day }
+import ./leave { Day, Half, Leave, date_of, last_calendar_day }
 import ./schedule { price_before }
 
 // What's left of a day's balance once its leave is paid for.
@@ -28,14 +28,28 @@ spec fn earned_on(account: Account, request: Leave, day: Day) -> Hours {
   balance_on(account, request, day).total() - closing_balance(account, request, day - 1).total()
 }
 
-// The hours that the request takes, apart from any that are approved already.
+spec fn approved_in(account: Account, day: Day, half: Half) -> Hours {
+  is_approved = any vacation in account.approved { vacation.includes(day, half) }
+  if is_approved { account.schedule.hours(day, half) } else { 0 }
+}
+
+pub spec fn approved_on(account: Account, day: Day) -> Hours {
+  approved_in(account, day, :morning) + approved_in(account, day, :afternoon)
+}
+
+// The rest of her planned leave. So a half day that's in both lists only counts as approved.
+pub spec fn waiting_on(account: Account, day: Day) -> Hours {
+  account.hours_off(none, day) - approved_on(account, day)
+}
+
+// The hours that the request takes, apart from any that are planned already.
 pub spec fn requested_on(account: Account, request: Leave, day: Day) -> Hours {
   account.hours_off(request, day) - account.hours_off(none, day)
 }
 
-// Carryover pays for the request as far as it goes, but an approved morning has it first.
+// Carryover pays for the request as far as it goes, but a planned morning has it first.
 pub spec fn carryover_share(account: Account, request: Leave, day: Day, carryover: Hours) -> Hours {
-  before: Hours = if account.approved.any(vacation => vacation.includes(day, :morning)) {
+  before: Hours = if planned(account).any(vacation => vacation.includes(day, :morning)) {
     account.schedule.hours(day, :morning)
   } else {
     0
@@ -44,7 +58,15 @@ pub spec fn carryover_share(account: Account, request: Leave, day: Day, carryove
   min(requested_on(account, request, day), max(carryover - before, 0))
 }
 
-pub spec type Figure = earned | over_cap | approved | requested | short | expired | carryover_used
+pub spec type Figure =
+  | earned
+  | over_cap
+  | approved
+  | waiting
+  | requested
+  | short
+  | expired
+  | carryover_used
 
 // What one day adds to a figure.
 spec fn figure_on(account: Account, request: Leave, figure: Figure, day: Day) -> Hours {
@@ -56,7 +78,8 @@ spec fn figure_on(account: Account, request: Leave, figure: Figure, day: Day) ->
     } else {
       0
     }
-    :approved => account.hours_off(none, day)
+    :approved => approved_on(account, day)
+    :waiting => waiting_on(account, day)
     :requested => requested_on(account, request, day)
     :short => max(account.hours_off(request, day) - balance.total(), 0)
     :expired => evening_balance(account, request, day).total()

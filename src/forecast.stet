@@ -3,8 +3,8 @@ import time
 import ./account { Account, balance_on }
 import ./balance { Balance }
 import ./figures {
-  carryover_share, closing_balance, leave_ends_with_her_plans, overall, requested_on, total,
-  total_before,
+  approved_on, carryover_share, closing_balance, leave_ends_with_her_plans, overall, requested_on,
+  total, total_before, waiting_on,
 }
 import ./hours { Hours }
 import ./leave { Day, Half, Leave, date_of, last_calendar_day }
@@ -14,8 +14,9 @@ pub data Month {
   earned: Hours = 0,
   over_cap: Hours = 0,  // earnings that the cap stopped
   approved: Hours = 0,
+  waiting: Hours = 0,
   requested: Hours = 0,
-  short: Hours = 0,  // the part of the approved and requested hours that she doesn't have
+  short: Hours = 0,  // the part of the approved, waiting and requested hours that she doesn't have
   expired: Hours = 0,
   closing: Balance = Balance {},
 }
@@ -43,6 +44,7 @@ spec fn has_totals(
   row.earned.units == total(account, request, :earned, first, earned_end)
     and row.over_cap.units == total(account, request, :over_cap, first, earned_end)
     and row.approved.units == total(account, request, :approved, first, end)
+    and row.waiting.units == total(account, request, :waiting, first, end)
     and row.requested.units == total(account, request, :requested, first, end)
     and row.short.units == total(account, request, :short, first, end)
     and row.expired.units == total(account, request, :expired, first, end)
@@ -127,23 +129,26 @@ fn begin_month(account: Account, first: time.Date, opening: Balance) -> Month {
 fn Month.take_leave(edit self, account: Account, request: Leave, day: Day) -> Hours {
   spec hours_off = account.hours_off(request, day)
   claim @closing == (old @closing).after_spending(hours_off)
-  claim @approved == old @approved + account.hours_off(none, day)
+  claim @approved == old @approved + approved_on(account, day)
+  claim @waiting == old @waiting + waiting_on(account, day)
   claim @requested == old @requested + requested_on(account, request, day)
   claim @short == old @short + max(hours_off - (old @closing).total(), 0)
   claim result == carryover_share(account, request, day, old @closing.carryover)
 
   var carryover_used: Hours = 0
   for half in Half.all {
-    is_approved = account.is_approved(day, half)
-    if not is_approved and not request.includes(day, half) { continue }
+    is_planned = account.is_planned(day, half)
+    if not is_planned and not request.includes(day, half) { continue }
 
     hours: Hours = account.schedule.hours(day, half)
     left = @closing.after_spending(hours)
-    if is_approved {
-      @approved += hours
-    } else {
+    if not is_planned {
       @requested += hours
       carryover_used += @closing.carryover - left.carryover
+    } else if account.is_approved(day, half) {
+      @approved += hours
+    } else {
+      @waiting += hours
     }
 
     @short += hours - (@closing.total() - left.total())

@@ -41,3 +41,14 @@ test "a break over the new year draws on the hours that have just been carried o
   expect forecast.carryover_used == 8
   expect forecast.months[11].requested == 12 and forecast.months[12].requested == 8
 }
+
+test "a half day that's both approved and waiting is charged once, as approved" {
+  approved = Leave { ..days("2027-01-11", "2027-01-12"), ends_at_midday: true }
+  account = Account {
+    ..account_with(0, 40, [approved]),
+    waiting: [days("2027-01-12", "2027-01-13")],
+  }
+
+  january = Forecast.new(account, days("2027-03-01", "2027-03-01")).months[0]
+  expect (january.approved, january.waiting, january.closing.total()) == (12, 12, 16)
+}

@@ -38,6 +38,10 @@ fn has_half(leave: Leave, half: Int) -> Bool {
   first <= half <= last
 }
 
+fn last_planned_day(account: Account) -> Int {
+  (account.approved + account.waiting).map(vacation => vacation.last).max() else 0
+}
+
 // Goes on until her plans are over and she's back at work, and at least to `until`.
 fn live_through(account: Account, request: Leave?, until: Int = 0) -> Outcome {
   policy = account.policy
@@ -48,7 +52,7 @@ fn live_through(account: Account, request: Leave?, until: Int = 0) -> Outcome {
     Grant { hours: account.opening.carryover, expires: expiry(policy, year) },
   ]
 
-  last_planned = max(request?.last else 0, account.approved.map(v => v.last).max() else 0)
+  last_planned = max(request?.last else 0, last_planned_day(account))
   var is_break_over = false
   var month = Month { month: Date.from_day_number(account.as_of).year_month() }
   for day in account.as_of..=last_calendar_day {
@@ -77,15 +81,19 @@ fn live_through(account: Account, request: Leave?, until: Int = 0) -> Outcome {
     var left_for_vacations = grants.sum(grant => grant.hours)
     for half, hours in [workday.morning, workday.afternoon] {
       is_approved = account.approved.any(vacation => has_half(vacation, 2 * day + half))
+      is_waiting = account.waiting.any(vacation => has_half(vacation, 2 * day + half))
+      is_taken = is_approved or is_waiting
       is_requested = request is some(leave) and has_half(leave, 2 * day + half)
       if is_requested { outcome.requested += hours }
-      if is_requested and is_approved and hours > 0 { outcome.is_booked_twice = true }
+      if is_requested and is_taken and hours > 0 { outcome.is_booked_twice = true }
       carryover = expiring_in(grants, date.year)
-      missing: Hours = if is_requested or is_approved { draw(edit grants, hours) } else { 0 }
+      missing: Hours = if is_requested or is_taken { draw(edit grants, hours) } else { 0 }
       outcome.short += missing
       month.short += missing
       if is_approved {
         month.approved += hours
+      } else if is_waiting {
+        month.waiting += hours
       } else if is_requested {
         month.requested += hours
         outcome.from_carryover += carryover - expiring_in(grants, date.year)
@@ -93,7 +101,7 @@ fn live_through(account: Account, request: Leave?, until: Int = 0) -> Outcome {
 
       if is_requested and hours > 0 { outcome.requested_halves.push(2 * day + half) }
       if outcome.short > 0 and outcome.first_short is none { outcome.first_short = 2 * day + half }
-      if is_approved and hours > 0 {
+      if is_taken and hours > 0 {
         left_for_vacations -= hours
         if left_for_vacations < 0 { outcome.unpaid_vacation_halves.push(2 * day + half) }
       }
@@ -101,7 +109,7 @@ fn live_through(account: Account, request: Leave?, until: Int = 0) -> Outcome {
       if is_requested and day == request?.last { is_break_over = true }
       if outcome.back_in is none {
         outcome.back_to = grants.sum(grant => grant.hours)
-        if is_break_over and hours > 0 and not is_requested and not is_approved {
+        if is_break_over and hours > 0 and not is_requested and not is_taken {
           outcome.back_in = 2 * day + half
         }
       }
@@ -140,7 +148,8 @@ fn is_granted(account: Account, request: Leave) -> Bool {
 }
 
 fn vacation_with(account: Account, half: Int) -> Leave {
-  account.approved.first_where(vacation => has_half(vacation, half)) else panic("it's approved")
+  (account.approved + account.waiting).first_where(vacation => has_half(vacation, half))
+    else panic("it's approved or waiting")
 }
 
 fn reason_to_refuse(account: Account, request: Leave, today: Day) -> Refusal? {
@@ -150,7 +159,7 @@ fn reason_to_refuse(account: Account, request: Leave, today: Day) -> Refusal? {
 
   outcome = live_through(account, request)
   if outcome.requested == 0 { return :no_working_hours }
-  for vacation in account.approved {
+  for vacation in account.approved + account.waiting {
     if outcome.requested_halves.any(half => has_half(vacation, half)) { return :overlaps(vacation) }
   }
 
@@ -248,10 +257,26 @@ type Plans = loose | tight
 
 fn random_plans(plans: Plans, seed: u64) -> (Account, Leave) {
   var rng = random.new(seed)
-  match plans {
+  (account, request) = match plans {
     :loose => loose_plans(edit rng)
     :tight => tight_plans(edit rng)
   }
+
+  (with_some_waiting(edit rng, account), request)
+}
+
+// Each vacation stays approved, is waiting instead, or has its last day in both lists.
+fn with_some_waiting(edit rng: random.Rng, account: Account) -> Account {
+  var mixed = Account { ..account, approved: [] }
+  for vacation in account.approved {
+    kind = rng.below(5)
+    if kind < 2 { mixed.waiting.push(vacation) } else { mixed.approved.push(vacation) }
+    if kind == 2 and vacation.first < vacation.last {
+      mixed.waiting.push(Leave { ..vacation, first: vacation.last, starts_at_midday: false })
+    }
+  }
+
+  mixed
 }
 
 fn expect_same_comeback(account: Account, request: Leave) {
@@ -266,7 +291,7 @@ fn expect_same_comeback(account: Account, request: Leave) {
 
 test "prices, decisions and forecasts agree with the model" (seed: u64) {
   (account, request) = random_plans(each(Plans.all), seed)
-  a_year_on = max(request.last, account.approved.map(v => v.last).max() else 0) + 365
+  a_year_on = max(request.last, last_planned_day(account)) + 365
   month_after = Date.from_day_number(a_year_on).year_month().last_day().day_number() + 1
   outcome = live_through(account, request, until: month_after)
   forecast = Forecast.new(account, request)
@@ -280,7 +305,7 @@ test "prices, decisions and forecasts agree with the model" (seed: u64) {
   // Every month's row adds up.
   var total = account.opening.total()
   for row in forecast.months {
-    total += row.earned - row.approved - row.requested + row.short - row.expired
+    total += row.earned - row.approved - row.waiting - row.requested + row.short - row.expired
     expect row.closing.total() == total
   }
 }
@@ -333,7 +358,7 @@ test "the balance that she comes back to agrees with the model" (seed: u64) {
     account.approved.push(random_halves(edit rng, first, first + rng.below(3)))
   }
 
-  expect_same_comeback(account, request)
+  expect_same_comeback(with_some_waiting(edit rng, account), request)
 }
 
 test "the later week is the first that the model grants" {

@@ -99,7 +99,7 @@ fn later_week(account: Account, request: Leave, today: Day) -> Leave? {
 // Returns the first year whose holidays could change some part of the answer, if her file has none.
 pub fn Quote.year_without_holidays(self) -> Int? {
   var spans: List<(Day, Day)> = [(@request.first, @last_day_considered())]
-  for vacation in @account.approved {
+  for vacation in @account.vacations() {
     if vacation.last >= @account.as_of {
       spans.push((max(vacation.first, @account.as_of), vacation.last))
     }
