@@ -13,6 +13,7 @@ pub const width = 42
 table Mark  | glyph: Str | style: Style {
   requested | "█"        | Style { color: :cyan }
   approved  | "▒"        | Style { color: :green }
+  waiting   | "?"        | Style { color: :magenta }
   clash     | "!"        | Style { color: :red, bold: true }
   holiday   | "*"        | Style { color: :yellow }
   working   | "·"        | Style { dim: true }
@@ -23,10 +24,10 @@ fn mark(quote: Quote, day: Day, half: Half) -> Mark {
   if quote.account.schedule.holidays.has(day) { return :holiday }
   if quote.account.schedule.hours(day, half) == 0 { return :free }
 
-  match (quote.request.includes(day, half), quote.account.is_approved(day, half)) {
+  match (quote.request.includes(day, half), quote.account.is_planned(day, half)) {
     (true, true) => :clash
     (true, false) => :requested
-    (false, true) => :approved
+    (false, true) => if quote.account.is_approved(day, half) { :approved } else { :waiting }
     (false, false) => :working
   }
 }
@@ -37,7 +38,7 @@ pub fn show(form: Form) {
     monday_of(form.quote.request.first) - 7,
     monday_of(form.edited_day()) - 7 * (weeks_shown - 1),
   )
-  ui.panel("█ request  ▒ approved  * holiday", width: :fixed(width), () => {
+  ui.panel("█request ▒approved ?waiting *holiday", width: :fixed(width), () => {
     ui.label("     Mo   Tu   We   Th   Fr   Sa   Su", style: Style { dim: true })
     for row in 0..weeks_shown { week(form, top + 7 * row, is_top: row == 0) }
   })

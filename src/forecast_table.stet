@@ -7,16 +7,26 @@ import ./form { Form }
 import ./hours { Hours }
 import ./wording
 
-const titles = ["Earned", "Over cap", "Approved", "Request", "Expired", "Balance"]
-const column_width = 9
+// Each column is as wide as its title and a space. At 80 columns, that leaves just enough room for
+// the bar, or for the most hours that a month can be short.
+table Column | title: Str | sign: Str | style: Style {
+  earned     | "Earned"   | "+"       | Style {}
+  over_cap   | "Over cap" | ""        | Style { color: :yellow }
+  approved   | "Approved" | "-"       | Style { color: :green }
+  waiting    | "Waiting"  | "-"       | Style { color: :magenta }
+  requested  | "Request"  | "-"       | Style { color: :cyan }
+  expired    | "Expired"  | "-"       | Style { color: :yellow }
+  balance    | "Balance"  | ""        | Style { bold: true }
+}
+
 const bar_width = 12
 
 pub fn show(form: Form) {
   policy = form.quote.account.policy
   expiry = "{policy.expiry_day} {time.month_names[policy.expiry_month - 1]}"
   title = "Forecast in hours: cap {wording.number(policy.cap)}, carryover good through {expiry}"
-  ui.panel(title, height: :fill, padding: (1, 0), () => ui.with_size((_, rows) => {
-    heading = titles.map(name => name.pad_start(column_width)).join("")
+  ui.panel(title, height: :fill, () => ui.with_size((_, rows) => {
+    heading = Column.all.map(column => " {column.title}").join("")
     ui.label("Month   {heading}", style: Style { dim: true })
     months = form.quote.forecast.months[form.top_month..]
     for month in months.first_items(max(rows - 1, 0)) { month_row(month, policy.cap) }
@@ -25,30 +35,32 @@ pub fn show(form: Form) {
 
 fn month_row(month: Month, cap: Hours) {
   name = wording.format_day("%b %Y", month.month.first_day().day_number())
-  balance = wording.number(month.closing.total()).pad_start(column_width)
   last = if month.short > 0 {
-    Run { text: "  {wording.number(month.short)} short", style: Style { color: :red, bold: true } }
+    hours = wording.number(month.short).pad_start(6)
+    Run { text: " {hours} short", style: Style { color: :red, bold: true } }
   } else {
-    Run { text: "  {bar(month.closing.total(), cap)}", style: Style { color: :blue } }
+    Run { text: " {bar(month.closing.total(), cap)}", style: Style { color: :blue } }
   }
 
   runs: List<Run> = [
     Run { text: name, style: Style { bold: month.requested > 0 } },
-    change("+", month.earned, :usual),
-    change("", month.over_cap, :yellow),
-    change("-", month.approved, :green),
-    change("-", month.requested, :cyan),
-    change("-", month.expired, :yellow),
-    Run { text: balance, style: Style { bold: true } },
+    cell(:earned, month.earned),
+    cell(:over_cap, month.over_cap),
+    cell(:approved, month.approved),
+    cell(:waiting, month.waiting),
+    cell(:requested, month.requested),
+    cell(:expired, month.expired),
+    cell(:balance, month.closing.total()),
     last,
   ]
 
   ui.styled_text(runs, wraps: false)
 }
 
-fn change(sign: Str, amount: Hours, color: tui.Color) -> Run {
-  text = if amount == 0 { "" } else { "{sign}{wording.number(amount)}" }
-  Run { text: text.pad_start(column_width), style: Style { color } }
+fn cell(column: Column, amount: Hours) -> Run {
+  is_blank = amount == 0 and column is not :balance
+  text = if is_blank { "" } else { "{column.sign}{wording.number(amount)}" }
+  Run { text: " {text.pad_start(column.title.size)}", style: column.style }
 }
 
 // The bar is full at the cap.

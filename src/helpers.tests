@@ -50,6 +50,11 @@ pub fn example_account(carryover: Amount = 24) -> Account {
   account
 }
 
+// The same, with a request for 16 to 18 February waiting.
+pub fn with_february_waiting() -> Account {
+  Account { ..example_account(), waiting: [days("2027-02-16", "2027-02-18")] }
+}
+
 // The file for `account_with(24, 10)`, with a vacation from midday on 24 May to 28 May.
 pub const account_json = `
   {

@@ -8,6 +8,12 @@ pub const last_calendar_day: Day = 2_932_896  // 31 December 9999
 
 pub type Half = morning | afternoon
 
+// Each is named as its list is in her file.
+pub table Status | noun: Str {
+  approved       | "approved vacation"
+  waiting        | "waiting request"
+}
+
 pub data Leave {
   first: Day,
   last: Day,

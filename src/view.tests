@@ -3,7 +3,7 @@ import random
 import ./account { Account }
 import ./balance { Balance, Policy }
 import ./hours { Hours }
-import ./helpers { account_with, day, days, example_account }
+import ./helpers { account_with, day, days, example_account, with_february_waiting }
 import ./leave { Leave, date_of }
 
 const up = "\x1b[A"
@@ -109,6 +109,54 @@ test "each other refusal is explained" {
     .contains("It runs out on Wed 3 Mar 2027 even without this request.")
 }
 
+test "a waiting request keeps its hours from a second request" {
+  screen = screen_after(["2027-03-02\r2027-03-04\r"], with_february_waiting())
+  expect screen.contains("Your approved vacation, Mon 24 May to Wed 2 Jun 2027, needs the hours.")
+  expect screen.contains("It would run out on Wed 26 May 2027. Your plans would be 20 h short.")
+  expect screen.contains("Earliest later week: Tue 3 Aug to Thu 5 Aug 2027.")
+  expect screen.contains("Feb 2027    +10                       -24                      16")
+}
+
+test "a waiting request can't be overlapped, and she isn't back until it's over" {
+  thursday = screen_after(["2027-02-18\r2027-02-18\r"], with_february_waiting())
+  expect thursday.contains("It overlaps your waiting request, Tue 16 Feb to Thu 18 Feb 2027.")
+  expect thursday.contains("Earliest later week: Thu 1 Jul 2027.")
+  expect thursday.contains("15** 16?? 17?? 18!! 19· ")
+  expect thursday.contains("█request ▒approved ?waiting *holiday")
+
+  friday = screen_after(["2027-02-12\r2027-02-12\r"], with_february_waiting())
+  expect friday.contains("Covered") and friday.contains("Cost      4 h")
+  expect friday.contains("You'd come back to 12 h on Fri 19 Feb 2027, in the morning.")
+  expect friday.contains(
+    "Approved and waiting leave is still covered. Press Enter for the request."
+  )
+}
+
+test "a waiting request that would run out is called that" {
+  var account = example_account()
+  account.waiting.push(account.approved.remove(1))
+  screen = screen_after(["2027-05-03\r"], account)
+  expect screen.contains("Your waiting request, Mon 24 May to Wed 2 Jun 2027, needs the hours.")
+  expect screen.contains("It would run out on Wed 26 May 2027. Your plans would be 24 h short.")
+  expect screen.contains("Earliest later week: Mon 30 Aug to Fri 3 Sep 2027.")
+  expect screen_after(["w"], account).contains("Your waiting requests are still covered.")
+
+  account.policy.monthly_hours = 0
+  expect screen_after([], account)
+    .contains("Your waiting request, Mon 24 May to Wed 2 Jun 2027, isn't covered.")
+}
+
+test "leave that's in both lists is named and marked as approved" {
+  account = Account { ..maya(), waiting: maya().approved }
+  screen = screen_after(["2027-05-21\r"], account)
+  expect screen.contains("It overlaps your approved vacation") and screen.contains("26▒▒ 27▒▒")
+}
+
+test "it warns of a waiting request's year that has no holidays" {
+  account = Account { ..account_with(0, 80), waiting: [days("2029-02-05", "2029-02-05")] }
+  expect screen_after([], account).contains("No holidays on file for 2029")
+}
+
 test "a vacation of one day is named by that day" {
   account = account_with(0, 80, [days("2027-01-13", "2027-01-13")])
   expect screen_after([], account).contains("It overlaps your approved vacation, Wed 13 Jan 2027.")
@@ -179,6 +227,7 @@ test "an answer that would change with a missing year's holidays says so" {
 
   // With little time to save up, she often has to wait for a week in the next year.
   if rng.below(2) == 0 { account.as_of = request.first - rng.below(10) }
+  if rng.below(3) == 0 { account.waiting.push(random_leave(edit rng)) }
   keys = "{date_of(request.first)}\r{date_of(request.last)}\r"
 
   var completed = account, missing = List<Int>()
@@ -287,7 +336,7 @@ test "the calendar can show the first and last days that there are" {
 
 // Returns the words in the forecast's row for a month.
 fn forecast_row(screen: Str, month: Str) -> Text? {
-  line = try screen.lines().first_where(line => line.starts_with("│ {month}"))
+  line = try screen.lines().first_where(line => line.starts_with("│{month}"))
   line.replace("│", "").words().list().join(" ")
 }
 
@@ -300,14 +349,21 @@ test "the forecast shows earnings, expiry and missing hours" {
 }
 
 test "each figure of the forecast stands under its own heading" {
-  account = account_with(30, 65, [days("2027-03-02", "2027-03-02")])
+  account = account_with(50, 45, [days("2027-03-02", "2027-03-02")])
   screen = screen_after(["2027-03-31\r2027-03-31\rh"], Account {
     ..account,
     policy: Policy { ..account.policy, cap: 107 },
+    waiting: [days("2027-03-03", "2027-03-05")],
   })
 
-  expect screen.contains("Month      Earned Over cap Approved  Request  Expired  Balance")
-  expect screen.contains("Mar 2027       +2        8       -8       -4      -18       77")
+  expect screen.contains("Month    Earned Over cap Approved Waiting Request Expired Balance")
+  expect screen.contains("Mar 2027     +2        8       -8     -20      -4     -18      57")
+}
+
+test "the most that a month can be short fits 80 columns" {
+  var account = Account { ..account_with(0, 0.25), waiting: [days("2027-01-01", "2027-01-31")] }
+  for edit workday in account.schedule.week { (workday.morning, workday.afternoon) = (12, 12) }
+  expect forecast_row(screen_after([], account), "Jan 2027") == "Jan 2027 -744 0 743.75 short"
 }
 
 test "the forecast scrolls, and stops at each end" {

@@ -1,9 +1,10 @@
 // How dates, hours and answers are put into words.
 import zone
+import ./account { Account }
 import ./comeback { Comeback, HalfDay }
 import ./decision { Refusal, is_acceptable }
 import ./hours { Hours }
-import ./leave { Day, Leave, date_of }
+import ./leave { Day, Leave, Status, date_of }
 import ./quote { Quote }
 
 pub fn number(amount: Hours) -> Text { amount.text().without_trailing_zeros() }
@@ -35,7 +36,7 @@ pub fn part_of_day(leave: Leave, day: Day) -> Str {
 // Returns the sentences that tell her whether she can go, and what to do if she can't.
 pub fn answer(quote: Quote) -> List<Text> {
   reason = quote.refusal else return good_news(quote)
-  var lines = explanation(reason, quote.forecast.short())
+  var lines = explanation(quote.account, reason, quote.forecast.short())
   if quote.later is some(moved) {
     lines.push("Earliest later week: {dates(moved)}. Press w to take it.")
   } else if reason.may_pass_with_time() {
@@ -66,24 +67,37 @@ fn good_news(quote: Quote) -> List<Text> {
     none => "The calendar ends before you're back. You'd have {in_hours(back.hours)} at its end."
   }
 
-  has_vacations = quote.account.approved.any(vacation => vacation.last >= quote.request.first)
-  vacations = if has_vacations { "Your approved vacations are still covered. " } else { "" }
+  has_approved = quote.account.approved.any(vacation => vacation.last >= quote.request.first)
+  has_waiting = quote.account.waiting.any(vacation => vacation.last >= quote.request.first)
+  vacations = match (has_approved, has_waiting) {
+    (true, true) => "Approved and waiting leave is still covered. "
+    (true, false) => "Your approved vacations are still covered. "
+    (false, true) => "Your waiting requests are still covered. "
+    (false, false) => ""
+  }
+
   ["It takes {price(quote)}.", balance, "{vacations}Press Enter for the request."]
 }
 
-fn explanation(reason: Refusal, short: Hours) -> List<Text> {
+// Such as "waiting request, Tue 16 Feb to Thu 18 Feb 2027". Leave that's in both lists is approved.
+fn named(account: Account, vacation: Leave) -> Text {
+  status: Status = if account.approved.has(vacation) { :approved } else { :waiting }
+  "{status.noun}, {dates(vacation)}"
+}
+
+fn explanation(account: Account, reason: Refusal, short: Hours) -> List<Text> {
   shortage = "Your plans would be {in_hours(short)} short."
   match reason {
     :too_early(day) => ["The earliest day that you can ask for is {date(day)}."]
     :no_working_hours => ["You aren't due to work then, so there's nothing to ask for."]
-    :overlaps(vacation) => ["It overlaps your approved vacation, {dates(vacation)}."]
+    :overlaps(vacation) => ["It overlaps your {named(account, vacation)}."]
     :runs_out(day) => ["You'd run out of leave on {date(day)}.", shortage]
     :uncovers(vacation, day) => [
-      "Your approved vacation, {dates(vacation)}, needs the hours.",
+      "Your {named(account, vacation)}, needs the hours.",
       "It would run out on {date(day)}. {shortage}",
     ]
     :already_short(vacation, day) => [
-      "Your approved vacation, {dates(vacation)}, isn't covered.",
+      "Your {named(account, vacation)}, isn't covered.",
       "It runs out on {date(day)} even without this request.",
     ]
   }
