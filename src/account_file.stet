@@ -1,11 +1,12 @@
 // The JSON file that describes her account. She writes it by hand, so it's read strictly: a
 // misspelled "approved" mustn't make her vacations disappear.
-import json { Json }
+import json { Json, RawJson }
 import time
 import ./account { Account }
 import ./balance { Balance, Policy }
+import ./change { Change }
 import ./hours { Amount }
-import ./leave { Leave, date_of }
+import ./leave { Leave, Status, date_of }
 import ./schedule { Schedule, Workday }
 
 // Names are printed on her terminal.
@@ -100,12 +101,54 @@ fn Vacation.to_leave(self) -> Leave {
   }
 }
 
-// Returns the entry for this leave in the file's "approved" list.
-pub fn approved_entry(leave: Leave) -> Text {
+// Returns the entry for this leave in either of the file's lists.
+pub fn entry_for(leave: Leave) -> Text {
   json.encode(Vacation {
     first: date_of(leave.first),
     last: date_of(leave.last),
     starts_at_midday: leave.starts_at_midday,
     ends_at_midday: leave.ends_at_midday,
   })
+}
+
+// The file's fields in her order, each as she wrote it.
+type Fields = Map<Text, RawJson>
+
+// Returns the file with this change made. Only the lists that it touches are laid out afresh.
+pub fn edited(contents: [u8], change: Change) -> Text {
+  var fields = json.decode<Fields>(contents)
+  match change {
+    :submit(request) => add_entry(edit fields, :waiting, entry_for(request))
+    :approve(at) => {
+      entry = remove_entry(edit fields, :waiting, at)
+      add_entry(edit fields, :approved, entry)
+    }
+    :remove(status, at) => _ = remove_entry(edit fields, status, at)
+  }
+
+  lines = fields.map((name, value) => "  {json.quote(name)}: {value.text()}")
+  "\{\n{lines.join(",\n")}\n}\n"
+}
+
+fn add_entry(edit fields: Fields, list: Status, entry: Str) {
+  var entries = entries_of(fields, list)
+  entries.push(entry)
+  set_entries(edit fields, list, entries)
+}
+
+fn remove_entry(edit fields: Fields, list: Status, at: Size) -> Text {
+  var entries = entries_of(fields, list)
+  entry = entries.remove(at)
+  set_entries(edit fields, list, entries)
+  entry
+}
+
+fn entries_of(fields: Fields, list: Status) -> List<Text> {
+  written = fields.get(list.name) else return []
+  written.decode<List<RawJson>>().map(entry => copy entry.text())
+}
+
+fn set_entries(edit fields: Fields, list: Status, entries: [Text]) {
+  text = if entries.is_empty() { "[]" } else { "[\n    {entries.join(",\n    ")}\n  ]" }
+  fields[list.name] = json.decode<RawJson>(text)
 }

@@ -99,6 +99,75 @@ test "a name can't control the terminal" {
 }
 
 test "the entry for a request reads back as that leave" (leave: Leave) {
-  edited = account_json.replace(`"approved": [`, `"approved": [` + approved_entry(leave) + ",")
+  edited = account_json.replace(`"approved": [`, `"approved": [` + entry_for(leave) + ",")
   expect parse(edited).approved[0] == leave
+}
+
+// She has her own order, spelling and spacing, and the same request is waiting twice.
+const handwritten = `
+  {
+    "holidays": {"2027-12-24": "No\u00ebl", "2027-01-01": "New Year"},
+    "waiting": [
+      {"last": "2027-03-02", "first": "2027-03-02"},
+      {"first": "2027-02-01", "last": "2027-02-02", "ends_at_midday": false},
+      {"first": "2027-03-02", "last": "2027-03-02"}
+    ],
+    "name": "Zoë \"Z\" Ng",
+    "schedule": {"monday": {"morning": 3.50, "afternoon": 0}, "sunday": {}},
+    "approved": [ {"first":"2027-05-24","last":"2027-05-28"} ],
+    "policy": {"monthly_hours": 13.30, "cap": 100, "carryover_expires": "02-29"},
+    "balance": {
+      "as_of": "2027-01-01",
+      "this_year": 10
+    }
+  }
+  `
+
+test "a change leaves the rest of the file as she wrote it" {
+  first = `    {"last": "2027-03-02", "first": "2027-03-02"},` + "\n"
+  expect edited(handwritten, :remove(:waiting, 0)) == handwritten.replace(first, "") + "\n"
+
+  may = `{"first":"2027-05-24","last":"2027-05-28"}`
+  expect edited(handwritten, :remove(:approved, 0)) == handwritten.replace(" {may} ", "") + "\n"
+
+  february = `{"first": "2027-02-01", "last": "2027-02-02", "ends_at_midday": false}`
+  expect edited(handwritten, :approve(1))
+    == handwritten
+        .replace("    {february},\n", "")
+        .replace(" {may} ", "\n    {may},\n    {february}\n  ")
+      + "\n"
+}
+
+test "a file only gets a waiting list once she submits" {
+  expect not edited(account_json, :remove(:approved, 0)).contains("waiting")
+
+  request = days("2027-02-16", "2027-02-18")
+  expect parse(edited(account_json, :submit(request))).waiting == [request]
+}
+
+test "a file can be changed however its editor wrote it" {
+  contents = each(
+    "\u{feff}{handwritten}",
+    handwritten.replace("\n", "\r\n"),
+    " \t{handwritten.replace("\n", "")}\n\n",
+    handwritten.replace("waiting", `w\u0061iting`),
+  )
+
+  expect parse(edited(contents, :approve(1))) == parse(edited(handwritten, :approve(1)))
+}
+
+test "after any changes, the file opens as the changed account" (steps: List<(u8, u8, Leave)>) {
+  var contents: Text = each(account_json, handwritten), account = parse(contents)
+  for (kind, at, leave) in steps.first_items(12) {
+    change: Change = match kind % 4 {
+      0 => :submit(leave)
+      1 => :approve(at % 3)
+      2 => :remove(:waiting, at % 3)
+      else => :remove(:approved, at % 3)
+    }
+
+    if not change.fits(account) { continue }
+    (contents, account) = (edited(contents, change), change.made_to(account))
+    expect parse(contents) == account
+  }
 }

@@ -59,7 +59,7 @@ fn main() -> u8 {
   if form.stage is :submitted {
     for line in wording.letter(form.quote) { Console.print(line) }
     Console.print("\nOnce it's approved, add this to \"approved\" in your file:")
-    Console.print(account_file.approved_entry(form.quote.request))
+    Console.print(account_file.entry_for(form.quote.request))
   }
 
   match ending {

@@ -1,0 +1,50 @@
+// The changes that she can make to her approved and waiting leave.
+import ./account { Account }
+import ./leave { Leave, Status }
+
+// `at` is a position in one of her two lists, since the same dates can be there more than once.
+pub type Change = submit(Leave) | approve(at: Size) | remove(status: Status, at: Size)
+
+// Whether the entry that it's about is there.
+pub fn Change.fits(self, account: Account) -> Bool {
+  match self {
+    :submit(_) => true
+    :approve(at) | :remove(:waiting, at) => at < account.waiting.size
+    :remove(:approved, at) => at < account.approved.size
+  }
+}
+
+spec fn without(list: [Leave], at: Int) -> [Leave] {
+  if 0 <= at < list.size { list[..at] + list[at + 1..] } else { list }
+}
+
+// One entry is added, moved or removed, and all else stays as it was.
+pub spec fn is_made(change: Change, before: Account, after: Account) -> Bool {
+  change.fits(before)
+    and identical(after, Account { ..before, approved: after.approved, waiting: after.waiting })
+    and match change {
+      :submit(request) =>
+        after.approved == before.approved and after.waiting == before.waiting + [request]
+      :approve(at) => after.approved == before.approved + [before.waiting[at]]
+        and after.waiting == without(before.waiting, at)
+      :remove(:waiting, at) =>
+        after.approved == before.approved and after.waiting == without(before.waiting, at)
+      :remove(:approved, at) =>
+        after.approved == without(before.approved, at) and after.waiting == before.waiting
+    }
+}
+
+pub fn Change.made_to(self, account: Account) -> Account {
+  require @fits(account)
+  claim is_made(self, account, result)
+
+  var after = copy account
+  match self {
+    :submit(request) => after.waiting.push(request)
+    :approve(at) => after.approved.push(after.waiting.remove(at))
+    :remove(:waiting, at) => _ = after.waiting.remove(at)
+    :remove(:approved, at) => _ = after.approved.remove(at)
+  }
+
+  after
+}
