@@ -102,7 +102,7 @@ fn Vacation.to_leave(self) -> Leave {
 }
 
 // Returns the entry for this leave in either of the file's lists.
-pub fn entry_for(leave: Leave) -> Text {
+fn entry_for(leave: Leave) -> Text {
   json.encode(Vacation {
     first: date_of(leave.first),
     last: date_of(leave.last),

@@ -1,8 +1,10 @@
 // The state of the form, and what she can do to it. This module knows nothing about the screen.
 import time
 import ./account { Account }
+import ./change { Change }
 import ./leave { Day, Leave, date_of }
 import ./quote { Quote }
+import ./store { Store }
 
 pub type End = first | last
 pub type Stage = choosing | reviewing | submitted
@@ -152,7 +154,23 @@ pub fn Form.review(edit self) {
 pub fn Form.go_back(edit self) { (@stage, @notice) = (:choosing, "") }
 
 pub fn Form.submit(edit self) {
-  if @stage is :reviewing { (@stage, @notice) = (:submitted, "") }
+  if @stage is :reviewing and @save(:submit(@quote.request)) is not none { @stage = :submitted }
+}
+
+// Returns the account with the change made, or none if it couldn't be saved.
+fn Form.save(edit self, change: Change) -> Account? {
+  after = change.made_to(@quote.account)
+  match Store.save(change, after) {
+    :saved => {
+      @notice = ""
+      return after
+    }
+    :changed => @notice = "Your file has changed, so nothing was saved. Quit, and open it again."
+    :failed(reason) => @notice = "Your file couldn't be saved: {reason}."
+    :timed_out | :canceled | :malformed => @notice = "Saving your file was interrupted."
+  }
+
+  none
 }
 
 fn Form.ask(edit self, request: Leave) {

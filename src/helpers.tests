@@ -2,9 +2,11 @@
 import time
 import ./account { Account }
 import ./balance { Balance, Policy }
+import ./change { Change }
 import ./hours { Amount }
 import ./leave { Day, Leave }
 import ./schedule { Schedule, Workday }
+import ./store { Store }
 
 pub fn day(text: Str) -> Day {
   (time.Date.parse(text) else panic("that's a date")).day_number()
@@ -70,3 +72,13 @@ pub const account_json = `
     "holidays": {"2027-02-15": "Presidents' Day"}
   }
   `
+
+// Stands in for her file, and takes every change.
+pub data FakeStore { changes: List<Change> = [] }
+
+pub FakeStore is Store {
+  fn save(edit self, change: Change, _after: Account) -> Store.save {
+    @changes.push(change)
+    :saved
+  }
+}

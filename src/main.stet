@@ -1,6 +1,6 @@
 // timeoff FILE
 //
-// Shows a leave form for the account in FILE, and prints the request that she settles on.
+// Shows a leave form for the account in FILE, and saves and prints the request that she settles on.
 import cli
 import io
 import screen_io { ScreenIo }
@@ -11,6 +11,7 @@ import zone
 import extra/term_ui as ui
 import ./account_file
 import ./form { Form }
+import ./store { OpenFile, Store }
 import ./view
 import ./wording
 
@@ -25,11 +26,14 @@ Options is cli.Cli { file as "FILE", today as "--today DATE" }
 // How long the program has to finish after a signal such as SIGTERM.
 const time_to_stop = 5s
 
+// They're kept together, so that if a panic puts the form back, it can't save over a newer file.
+type App { form: Form, file: OpenFile }
+
 // Takes over the terminal, runs the view until it ends, and then puts the terminal back.
-fn run_on_screen(edit form: Form) -> ui.Ending {
+fn run_on_screen(edit app: App) -> ui.Ending {
   (ending, received) = terminal.full_screen(time_to_stop, screen => with ScreenIo = screen.io() {
-    ui.run(edit form, (edit draft, edit provider) => with ui.View = edit provider {
-      view.show(edit draft)
+    ui.run(edit app, (edit draft, edit provider) => with ui.View = edit provider {
+      with Store = edit draft.file { view.show(edit draft.form) }
     })
   })
 
@@ -42,7 +46,8 @@ fn local_date() -> time.Date { zone.local(system.time_zone()).to_local(Clock.now
 
 fn main() -> u8 {
   options = cli.read<Options>("timeoff") catch e { return cli.report(e) }
-  contents = io.read(options.file.path()) catch e { return io.report(1, "timeoff: {e}") }
+  path = options.file.path()
+  contents = io.read(path) catch e { return io.report(1, "timeoff: {e}") }
   account = account_file.parse(contents) catch e {
     return io.report(1, "timeoff: that isn't a valid account: {e.message}")
   }
@@ -51,15 +56,14 @@ fn main() -> u8 {
     return io.report(1, "timeoff: can't tell the date, so give --today: {e}")
   }
 
-  var form = Form.new(account, today.day_number())
-  ending = run_on_screen(edit form) catch e {
+  var app = App { form: Form.new(account, today.day_number()), file: OpenFile { path, contents } }
+  ending = run_on_screen(edit app) catch e {
     return io.report(1, "timeoff: can't use the terminal: {e}")
   }
 
-  if form.stage is :submitted {
-    for line in wording.letter(form.quote) { Console.print(line) }
-    Console.print("\nOnce it's approved, add this to \"approved\" in your file:")
-    Console.print(account_file.entry_for(form.quote.request))
+  if app.form.stage is :submitted {
+    for line in wording.letter(app.form.quote) { Console.print(line) }
+    Console.print("\nThis request is saved in your file as waiting.")
   }
 
   match ending {

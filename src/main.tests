@@ -3,7 +3,8 @@ import clock { FakeClock }
 import sockets { FakeSignals }
 import system { FakeDisk, FakeEnv, FakeLog, FakeStdin, FakeStdout }
 import unix { FakeTerminal }
-import ./helpers { account_json }
+import ./helpers { account_json, days }
+import ./leave { Leave }
 
 fn disk_with_account() -> FakeDisk {
   var disk = FakeDisk.new()
@@ -12,12 +13,14 @@ fn disk_with_account() -> FakeDisk {
 }
 
 with Env = FakeEnv { vars: Map(), arguments: ["maya.json", "--today", "2027-01-06"] },
-  Fs, Disk = disk_with_account(),
+  Fs, Disk, FileInfo, FileControl = disk_with_account(),
   Log = FakeLog.new(),
   Signals = FakeSignals.new(),
   Stdin = FakeStdin { input: [], stays_open: true },
   Stdout, Console = FakeStdout.new(),
   Terminal = FakeTerminal.new()
+
+fn was_printed() -> Bool { Stdout.out.contains("This request is saved") }
 
 test "q quits, and the terminal is put back" {
   // If the q were lost, the program would rightly keep running.
@@ -71,18 +74,44 @@ test "the request is printed after the screen is put back" {
       Back at work:  Thu 18 Feb 2027, in the afternoon
       Balance then:  20 h, as projected on Wed 6 Jan 2027
 
-      Once it's approved, add this to "approved" in your file:
-      {"first":"2027-02-12","last":"2027-02-18","starts_at_midday":false,"ends_at_midday":true}
+      This request is saved in your file as waiting.
       `
       + "\n"
   )
+
+  expect account_file.parse(Fs.files["maya.json"]).waiting
+    == [Leave { ..days("2027-02-12", "2027-02-18"), ends_at_midday: true }]
 }
 
-test "nothing is printed for a refused request, or one that she didn't confirm" {
+test "nothing is printed or saved for a refused request, or one that she didn't confirm" {
   run_as_written()
   Stdin.after(1s, each("\r\rq", "wq", "w\r\x03"))
   _ = main()
-  expect not Stdout.out.contains("Once it's approved")
+  expect not was_printed() and Fs.changes_tried == 0
+}
+
+test "if the file can't be saved, the form says why, and she can try again" {
+  run_as_written()
+  Stdin.after(1s, "w\r\r")
+  Stdin.after(2s, each("q", "\rq"))
+  Fs.free_bytes = 0
+  expect main() == 0 and Stdout.out.contains("Your file couldn't be saved")
+  expect not was_printed() and Fs.files["maya.json"] == account_json.bytes
+}
+
+test "whichever step of a save fails, the request is printed just if it's in the file" {
+  run_as_written()
+  Stdin.after(1s, "w\r\r")
+  Stdin.after(1m, "q")
+  step = each(0..20)
+  Fs.failing_changes = [step]
+  expect main() == 0 and Fs.changes_tried < 20
+  if was_printed() {
+    expect account_file.parse(Fs.files["maya.json"]).waiting.size == 1
+  } else {
+    expect Fs.files["maya.json"] == account_json.bytes
+    expect Stdout.out.contains("Your file couldn't be saved")
+  }
 }
 
 // The clock says 09:00 UTC on 1 March 2027.

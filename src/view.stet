@@ -9,6 +9,7 @@ import ./wording
 
 const min_request_width = 34
 const muted = Style { dim: true }
+const complaint = Style { color: :red, bold: true }
 
 const day_steps: [(Key, Int); 4] = [(:left, -1), (:right, 1), (:up, -7), (:down, 7)]
 
@@ -32,13 +33,22 @@ pub fn show(edit form: Form) {
 fn review_dialog(letter: [Text], edit form: Form) {
   ui.dialog("review", "Ready to submit", width: :fixed(62), () => {
     ui.column(padding: (1, 1), () => for line in letter { ui.text(line) })
-    hints([("Enter", "print it and leave"), ("Esc", "go back")])
+    dialog_keys(form, [("Enter", "save it, print it and leave"), ("Esc", "go back")])
     if ui.is_pressed(:escape) { form.go_back() }
     if ui.is_pressed(:enter) {
       form.submit()
-      ui.quit()
+      if form.stage is :submitted { ui.quit() }
     }
   })
+}
+
+// A dialog stays open if its change isn't saved, and she can then try again or quit.
+fn dialog_keys(form: Form, keys: [(Str, Str)]) {
+  if form.notice.is_empty() { return hints(keys) }
+
+  ui.column(padding: (1, 0), () => ui.text(form.notice, style: complaint))
+  hints(keys + [("q", "quit")])
+  if ui.is_pressed(:char('q')) { ui.quit() }
 }
 
 fn handle_keys(edit form: Form) {
@@ -131,8 +141,8 @@ fn answer_panel(quote: Quote) {
 }
 
 fn status_line(form: Form) {
-  if not form.notice.is_empty() {
-    return ui.label(" {form.notice}", style: Style { color: :red, bold: true })
+  if not form.notice.is_empty() and form.stage is not :reviewing {
+    return ui.label(" {form.notice}", style: complaint)
   }
 
   if form.is_typing() {

@@ -3,8 +3,11 @@ import random
 import ./account { Account }
 import ./balance { Balance, Policy }
 import ./hours { Hours }
-import ./helpers { account_with, day, days, example_account, with_february_waiting }
+import ./helpers { FakeStore, account_with, day, days, example_account, with_february_waiting }
 import ./leave { Leave, date_of }
+import ./store { Store }
+
+with Store = FakeStore {}
 
 const up = "\x1b[A"
 const down = "\x1b[B"
@@ -376,6 +379,13 @@ test "Enter shows a covered request, whose dates can't change until she goes bac
   expect screen_after(["\r"]).contains("These dates can't be requested.")
   expect screen_after(["w\r", down]).contains("First day:     Mon 15 Feb 2027, whole day")
   expect not screen_after(["w\r", "\x1b"]).contains("Ready to submit")
+}
+
+test "a request that isn't saved stays under review, with the reason" {
+  Store.save.answer_next(:changed)
+  screen = screen_after(["w\r\r"])
+  expect screen.contains("Ready to submit") and screen.contains("q quit")
+  expect screen.contains("Your file has changed") and screen.contains("open it again")
 }
 
 test "no keys break the screen" (choices: List<u8>) {

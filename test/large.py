@@ -54,9 +54,11 @@ def request(years, first, far, back):
         press(keyboard, b"", b"Time off for Maya")
         press(keyboard, b"%s\r%s\r\x0c" % (first, far), b"in any of the next 260 weeks")
         press(keyboard, b"%s\r\t%s\r\x0c" % (first, far), b"Press Enter for the request")
-        printed = press(keyboard, b"\r\r", b'"first":"%s"' % far)
+        printed = press(keyboard, b"\r\r", b"saved in your file")
         assert b"Back at work:  %s\r\n" % back in printed, printed
         assert program.wait(60) == 0
+        with open("account.json") as file:
+            assert [entry["first"] for entry in json.load(file)["waiting"]] == [far.decode()]
     finally:
         program.kill()
 

@@ -48,9 +48,10 @@ fn main() {
   terminal.add("\r".bytes)
   wait_for(terminal, edit screen, "Ready to submit")
   terminal.add("\r".bytes)
-  wait_for(terminal, edit screen, `"first":"2100-02-01"`)
+  wait_for(terminal, edit screen, "saved in your file")
 
   // Read to the end, since it can't end while the terminal's buffer is full.
   while tasks.limit_waits(10s, () => terminal.next()) is not none {}
   if not exec.wait_for_end(child) is :exited(0) { panic("it didn't end cleanly") }
+  if not io.read_text("maya.json").contains(`"first":"2100-02-01"`) { panic("it wasn't saved") }
 }
