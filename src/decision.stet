@@ -78,7 +78,7 @@ pub spec fn is_acceptable(account: Account, request: Leave, today: Day) -> Bool 
 
 // Whether this planned vacation takes working hours on `day` that `hours` don't stretch to. The
 // morning is paid for first.
-spec fn goes_unpaid(account: Account, vacation: Leave, day: Day, hours: Hours) -> Bool {
+pub spec fn goes_unpaid(account: Account, vacation: Leave, day: Day, hours: Hours) -> Bool {
   planned(account).has(vacation) and any half: Half {
     vacation.includes(day, half)
       and account.schedule.hours(day, half) > 0

@@ -1,13 +1,17 @@
 // The state of the form, and what she can do to it. This module knows nothing about the screen.
 import time
 import ./account { Account }
+import ./bookings { Booking }
 import ./change { Change }
 import ./leave { Day, Leave, date_of }
 import ./quote { Quote }
 import ./store { Store }
 
 pub type End = first | last
-pub type Stage = choosing | reviewing | submitted
+pub type Stage = choosing | reviewing | submitted | listing(Listing)
+
+// Her list of leave, while it's open. `chosen` is 0 if the list is empty.
+pub data Listing { rows: List<Booking>, chosen: Size }
 
 const date_digits = 8
 
@@ -19,8 +23,8 @@ pub type Form {
   pub readonly typed: Text = "",   // the digits of a date that she hasn't entered yet
   pub readonly notice: Text = "",  // why her last key did nothing
 }
-  // Whatever keys she presses, only a request that wasn't refused gets past choosing.
-  claim @stage is :choosing or @quote.refusal is none
+  // Whatever keys she presses, only a request that wasn't refused is reviewed or submitted.
+  claim if @stage is :reviewing | :submitted { @quote.refusal is none }
 
   // No key changes her account or today's date. A request is only submitted from its review, which
   // ends if the dates change.
@@ -28,7 +32,7 @@ pub type Form {
     identical(@quote.account, old @quote.account)
       and @quote.today == old @quote.today
       and (@stage is :choosing or @quote.request == old @quote.request)
-      and (@stage is not :submitted or (old @stage) is not :choosing)
+      and (@stage is not :submitted or (old @stage) is :reviewing | :submitted)
   }
 
   // A notice is only shown after a key that did nothing.
@@ -171,6 +175,17 @@ fn Form.save(edit self, change: Change) -> Account? {
   }
 
   none
+}
+
+// It opens on the first row that isn't over yet, or else on the last.
+pub fn Form.open_list(edit self) {
+  rows = bookings.all(@quote.account)
+  chosen = rows.find_where(row => row.leave.last >= @quote.today) else max(rows.size - 1, 0)
+  (@stage, @notice) = (:listing(Listing { rows, chosen }), "")
+}
+
+pub fn Form.choose_row(edit self, row: Size) {
+  if edit @stage is :listing(listing) { (listing.chosen, @notice) = (row, "") }
 }
 
 fn Form.ask(edit self, request: Leave) {

@@ -4,10 +4,11 @@ import random
 import time { Date }
 import ./account { Account }
 import ./balance { Balance, Policy }
+import ./bookings { Booking }
 import ./decision { Refusal }
 import ./forecast { Forecast, Month }
 import ./hours { Hours }
-import ./leave { Day, Leave, last_calendar_day }
+import ./leave { Day, Leave, Status, last_calendar_day }
 import ./quote { Quote }
 import ./schedule { Schedule, Workday }
 
@@ -359,6 +360,31 @@ test "the balance that she comes back to agrees with the model" (seed: u64) {
   }
 
   expect_same_comeback(with_some_waiting(edit rng, account), request)
+}
+
+test "her list agrees with the model" (seed: u64) {
+  (planned, request) = random_plans(each(Plans.all), seed)
+
+  // Once it's waiting too, the request often leaves something short.
+  account = Account { ..planned, waiting: planned.waiting + [request] }
+  unpaid = live_through(account, none).unpaid_vacation_halves
+  var expected = List<Booking>()
+  for status in Status.all {
+    for at, leave in if status is :approved { account.approved } else { account.waiting } {
+      alone = Account { ..account, as_of: leave.first, opening: Balance {} }
+      price = live_through(alone, leave).requested
+      is_short = unpaid.any(half => has_half(leave, half))
+      expected.push(Booking { leave, status, at, price, is_short })
+    }
+  }
+
+  expect bookings.all(account) == expected.sorted_by(row => {
+    (
+      2 * row.leave.first + (if row.leave.starts_at_midday { 1 } else { 0 }),
+      Int(row.status),
+      row.at,
+    )
+  })
 }
 
 test "the later week is the first that the model grants" {

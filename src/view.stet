@@ -4,18 +4,20 @@ import extra/tui { Key, Run, Style }
 import ./calendar
 import ./forecast_table
 import ./form { End, Form }
+import ./list_view
 import ./quote { Quote }
+import ./widgets { complaint, dialog_keys, hints, muted }
 import ./wording
 
 const min_request_width = 34
-const muted = Style { dim: true }
-const complaint = Style { color: :red, bold: true }
 
 const day_steps: [(Key, Int); 4] = [(:left, -1), (:right, 1), (:up, -7), (:down, 7)]
 
 pub fn show(edit form: Form) {
+  heading(form.quote)
+  if form.stage is :listing(listing) { return list_view.show(listing, edit form) }
+
   ui.with_size((columns, _) => {
-    heading(form.quote)
     ui.row(height: :fit, () => {
       request_panel(form)
       if columns >= min_request_width + calendar.width { calendar.show(form) }
@@ -33,22 +35,13 @@ pub fn show(edit form: Form) {
 fn review_dialog(letter: [Text], edit form: Form) {
   ui.dialog("review", "Ready to submit", width: :fixed(62), () => {
     ui.column(padding: (1, 1), () => for line in letter { ui.text(line) })
-    dialog_keys(form, [("Enter", "save it, print it and leave"), ("Esc", "go back")])
+    dialog_keys(form.notice, [("Enter", "save it, print it and leave"), ("Esc", "go back")])
     if ui.is_pressed(:escape) { form.go_back() }
     if ui.is_pressed(:enter) {
       form.submit()
       if form.stage is :submitted { ui.quit() }
     }
   })
-}
-
-// A dialog stays open if its change isn't saved, and she can then try again or quit.
-fn dialog_keys(form: Form, keys: [(Str, Str)]) {
-  if form.notice.is_empty() { return hints(keys) }
-
-  ui.column(padding: (1, 0), () => ui.text(form.notice, style: complaint))
-  hints(keys + [("q", "quit")])
-  if ui.is_pressed(:char('q')) { ui.quit() }
 }
 
 fn handle_keys(edit form: Form) {
@@ -62,6 +55,7 @@ fn handle_keys(edit form: Form) {
 
   if ui.is_pressed(:char('h')) { form.toggle_half_day() }
   if ui.is_pressed(:char('w')) { form.take_later_week() }
+  if ui.is_pressed(:char('v')) { form.open_list() }
   if ui.is_pressed(:char('[')) { form.scroll_forecast(-1) }
   if ui.is_pressed(:char(']')) { form.scroll_forecast(1) }
   if ui.is_pressed(:char('q')) { ui.quit() }
@@ -153,18 +147,9 @@ fn status_line(form: Form) {
     ("0-9/arrows", "date"),
     ("PgUp/Dn", "month"),
     ("Tab", "switch"),
-    ("h", "half day"),
-    ("[ ]", "forecast"),
+    ("h", "half"),
+    ("[ ]", "scroll"),
+    ("v", "list"),
     ("q", "quit"),
   ])
-}
-
-fn hints(keys: [(Str, Str)]) {
-  var runs = List<Run>()
-  for (key, action) in keys {
-    runs.push(Run { text: " {key} ", style: Style { bold: true } })
-    runs.push(Run { text: "{action} ", style: muted })
-  }
-
-  ui.styled_text(runs)
 }

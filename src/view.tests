@@ -388,6 +388,11 @@ test "a request that isn't saved stays under review, with the reason" {
   expect screen.contains("Your file has changed") and screen.contains("open it again")
 }
 
+test "the form's keys fit on one line" {
+  expect screen_after([]).lines().last()
+    == " 0-9/arrows date  PgUp/Dn month  Tab switch  h half  [ ] scroll  v list  q quit"
+}
+
 test "no keys break the screen" (choices: List<u8>) {
   var form = Form.new(maya(), day("2027-01-06")), session = ui.Session.new((80, 24))
   _ = render(edit session, edit form)

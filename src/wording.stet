@@ -33,6 +33,15 @@ pub fn part_of_day(leave: Leave, day: Day) -> Str {
   "whole day"
 }
 
+pub fn half_days(leave: Leave) -> Str {
+  match (leave.starts_at_midday, leave.ends_at_midday) {
+    (true, true) => "midday to midday"
+    (true, false) => "from midday"
+    (false, true) => "until midday"
+    (false, false) => ""
+  }
+}
+
 // Returns the sentences that tell her whether she can go, and what to do if she can't.
 pub fn answer(quote: Quote) -> List<Text> {
   reason = quote.refusal else return good_news(quote)

@@ -1,0 +1,48 @@
+// The screen for her list of leave, and what each key does there.
+import extra/term_ui as ui
+import extra/tui { Run, Style }
+import ./bookings { Booking }
+import ./form { Form, Listing }
+import ./widgets { complaint, hints, muted }
+import ./wording
+
+pub fn show(listing: Listing, edit form: Form) {
+  ui.panel("My leave", height: :fill, () => {
+    if listing.rows.is_empty() { return ui.label(" You have no approved or waiting leave.") }
+
+    ui.label(" {columns("Dates", "Half days", "Cost", "Status")}", style: muted)
+    chosen = ui.list("leave", listing.rows.size, listing.chosen, at => {
+      row(listing.rows[at], is_chosen: at == listing.chosen)
+    })
+
+    if chosen != listing.chosen { form.choose_row(chosen) }
+  })
+
+  if form.notice.is_empty() {
+    hints([("Up/Down", "choose"), ("Esc", "back"), ("q", "quit")])
+  } else {
+    ui.label(" {form.notice}", style: complaint)
+  }
+
+  if ui.is_pressed(:escape) { form.go_back() }
+  if ui.is_pressed(:char('q')) { ui.quit() }
+}
+
+fn row(booking: Booking, is_chosen: Bool) {
+  marker = if is_chosen { ">" } else { " " }
+  text = columns(
+    wording.dates(booking.leave),
+    wording.half_days(booking.leave),
+    wording.in_hours(booking.price),
+    booking.status.name,
+  )
+
+  var runs: List<Run> = [Run { text: "{marker}{text}" }]
+  if booking.is_short { runs.push(Run { text: " short", style: complaint }) }
+  ui.styled_text(runs, wraps: false)
+}
+
+// With a marker, "short" and a scrollbar, these fill 80 columns.
+fn columns(dates: Str, half_days: Str, cost: Str, status: Str) -> Text {
+  "{dates.pad_end(34)} {half_days.pad_end(16)} {cost.pad_start(9)} {status.pad_end(8)}"
+}
