@@ -41,6 +41,15 @@ pub fn all(account: Account) -> List<Booking> {
   rows
 }
 
+// Returns the earliest of her `rows` that's covered now, and is short once her account is `after`.
+pub fn first_left_short(rows: [Booking], after: Account) -> Booking? {
+  for row in all(after) {
+    if row.is_short and rows.any(was => was.leave == row.leave and not was.is_short) { return row }
+  }
+
+  none
+}
+
 spec fn has_each_morning(account: Account, balances: [Hours]) -> Bool {
   balances.size == account.end_of_plans(none, account.as_of) - account.as_of + 1
     and every at, hours in balances {

@@ -11,7 +11,10 @@ pub type End = first | last
 pub type Stage = choosing | reviewing | submitted | listing(Listing)
 
 // Her list of leave, while it's open. `chosen` is 0 if the list is empty.
-pub data Listing { rows: List<Booking>, chosen: Size }
+pub data Listing { rows: List<Booking>, chosen: Size, question: Question? = none }
+
+// What she's asked before the chosen row is approved or removed.
+pub data Question { row: Booking, change: Change, left_short: Booking? = none }
 
 const date_digits = 8
 
@@ -26,11 +29,13 @@ pub type Form {
   // Whatever keys she presses, only a request that wasn't refused is reviewed or submitted.
   claim if @stage is :reviewing | :submitted { @quote.refusal is none }
 
-  // No key changes her account or today's date. A request is only submitted from its review, which
-  // ends if the dates change.
+  // Her account only changes when she confirms a change.
+  claim every method except [confirm] { identical(@quote.account, old @quote.account) }
+
+  // No key changes today's date. A request is only submitted from its review, which ends if the
+  // dates change.
   claim every method {
-    identical(@quote.account, old @quote.account)
-      and @quote.today == old @quote.today
+    @quote.today == old @quote.today
       and (@stage is :choosing or @quote.request == old @quote.request)
       and (@stage is not :submitted or (old @stage) is :reviewing | :submitted)
   }
@@ -169,7 +174,7 @@ fn Form.save(edit self, change: Change) -> Account? {
       @notice = ""
       return after
     }
-    :changed => @notice = "Your file has changed, so nothing was saved. Quit, and open it again."
+    :changed => @notice = "Not saved. Your file has changed, so open it again."
     :failed(reason) => @notice = "Your file couldn't be saved: {reason}."
     :timed_out | :canceled | :malformed => @notice = "Saving your file was interrupted."
   }
@@ -186,6 +191,58 @@ pub fn Form.open_list(edit self) {
 
 pub fn Form.choose_row(edit self, row: Size) {
   if edit @stage is :listing(listing) { (listing.chosen, @notice) = (row, "") }
+}
+
+fn Form.chosen_row(self) -> Booking? {
+  :listing(listing) = @stage else return none
+  listing.rows.get(listing.chosen)
+}
+
+pub fn Form.ask_to_approve(edit self) {
+  row = @chosen_row() else return
+  match row.status {
+    :approved => @notice = "This vacation is approved already."
+    :waiting => @set_question(Question { row, change: :approve(row.at) })
+  }
+}
+
+pub fn Form.ask_to_remove(edit self) {
+  row = @chosen_row() else return
+  :listing(listing) = @stage else return
+  if row.status is :approved and row.leave.first < @quote.today {
+    @notice = "This vacation began before today, so it can't be cancelled."
+  } else if row.status is :approved and row.leave.first < @quote.account.as_of {
+    @notice = "This vacation starts before your balance's date, so it can't be cancelled."
+  } else {
+    change = Change.remove(row.status, row.at)
+    left_short = bookings.first_left_short(listing.rows, change.made_to(@quote.account))
+    @set_question(Question { row, change, left_short })
+  }
+}
+
+pub fn Form.decline(edit self) { @set_question(none) }
+
+fn Form.set_question(edit self, question: Question?) {
+  if edit @stage is :listing(listing) { (listing.question, @notice) = (question, "") }
+}
+
+// Makes the change that she was asked about, and answers afresh for the dates on the form.
+pub fn Form.confirm(edit self) {
+  :listing(Listing { chosen: was_chosen, question: some(question), .. }) = @stage else return
+  account = @save(question.change) else return
+
+  // An approved request stays chosen, though it can move among rows that start when it does.
+  rows = bookings.all(account)
+  chosen = if question.change is :approve(_) {
+    rows.find_where(row => row.status is :approved and row.at == account.approved.size - 1)
+      else panic("it has just become the last approved vacation")
+  } else {
+    min(was_chosen, max(rows.size - 1, 0))
+  }
+
+  @stage = :listing(Listing { rows, chosen })
+  @quote = Quote.new(account, @quote.today, @quote.request)
+  @top_month = month_before_request(@quote)
 }
 
 fn Form.ask(edit self, request: Leave) {

@@ -2,8 +2,8 @@
 import extra/term_ui as ui
 import extra/tui { Run, Style }
 import ./bookings { Booking }
-import ./form { Form, Listing }
-import ./widgets { complaint, hints, muted }
+import ./form { Form, Listing, Question }
+import ./widgets { complaint, dialog_keys, hints, muted }
 import ./wording
 
 pub fn show(listing: Listing, edit form: Form) {
@@ -18,14 +18,32 @@ pub fn show(listing: Listing, edit form: Form) {
     if chosen != listing.chosen { form.choose_row(chosen) }
   })
 
-  if form.notice.is_empty() {
-    hints([("Up/Down", "choose"), ("Esc", "back"), ("q", "quit")])
-  } else {
+  if not form.notice.is_empty() and listing.question is none {
     ui.label(" {form.notice}", style: complaint)
   }
 
+  hints([
+    ("Up/Down", "choose"),
+    ("a", "approve"),
+    ("x", "remove or cancel"),
+    ("Esc", "back"),
+    ("q", "quit"),
+  ])
+
+  if ui.is_pressed(:char('a')) { form.ask_to_approve() }
+  if ui.is_pressed(:char('x')) { form.ask_to_remove() }
   if ui.is_pressed(:escape) { form.go_back() }
   if ui.is_pressed(:char('q')) { ui.quit() }
+  if listing.question is some(question) { question_dialog(question, edit form) }
+}
+
+fn question_dialog(question: Question, edit form: Form) {
+  ui.dialog("question", "Change your file", width: :fixed(70), () => {
+    ui.column(padding: (1, 1), () => for line in wording.question(question) { ui.text(line) })
+    dialog_keys(form.notice, [("y", "yes"), ("n/Esc", "no")])
+    if ui.is_pressed(:char('y')) { form.confirm() }
+    if ui.is_pressed(:char('n')) or ui.is_pressed(:escape) { form.decline() }
+  })
 }
 
 fn row(booking: Booking, is_chosen: Bool) {

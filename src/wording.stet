@@ -3,6 +3,7 @@ import zone
 import ./account { Account }
 import ./comeback { Comeback, HalfDay }
 import ./decision { Refusal, is_acceptable }
+import ./form { Question }
 import ./hours { Hours }
 import ./leave { Day, Leave, Status, date_of }
 import ./quote { Quote }
@@ -40,6 +41,30 @@ pub fn half_days(leave: Leave) -> Str {
     (false, true) => "until midday"
     (false, false) => ""
   }
+}
+
+fn dates_and_half_days(leave: Leave) -> Text {
+  if half_days(leave).is_empty() { dates(leave) } else { "{dates(leave)}, {half_days(leave)}" }
+}
+
+// The dates have lines of their own, so that they aren't broken in two.
+pub fn question(asked: Question) -> List<Text> {
+  request = match (asked.change, asked.row.status) {
+    (:approve(_), _) => "Was this waiting request approved?"
+    (_, :waiting) => "Remove this waiting request?"
+    (_, :approved) => "Cancel this approved vacation?"
+  }
+
+  var lines: List<Text> = [request, dates_and_half_days(asked.row.leave)]
+  if asked.left_short is some(other) {
+    lines.append([
+      "",
+      "Because of the cap, this {other.status.noun} would be left short:",
+      dates_and_half_days(other.leave),
+    ])
+  }
+
+  lines
 }
 
 // Returns the sentences that tell her whether she can go, and what to do if she can't.
