@@ -1,0 +1,94 @@
+import random
+import system { FakeDisk }
+import extra/term_ui as ui
+import ./form { Form }
+import ./helpers { account_json, day, days }
+import ./view
+
+fn disk_with_account() -> FakeDisk {
+  var disk = FakeDisk.new()
+  disk.files["maya.json"] = copy account_json.bytes
+  disk
+}
+
+with Fs, Disk, FileInfo, FileControl = disk_with_account()
+
+fn open_file() -> OpenFile {
+  OpenFile { path: "maya.json", contents: copy account_json.bytes }
+}
+
+fn OpenFile.make(edit self, change: Change) -> Store.save {
+  after = change.made_to(account_file.parse(@contents))
+  with Store = edit self { Store.save(change, after) }
+}
+
+fn february() -> Change { :submit(days("2027-02-16", "2027-02-18")) }
+
+test "her own saves don't count as the file changing" {
+  var file = open_file()
+  for change in [february(), :approve(0), :remove(:approved, 0)] {
+    expect file.make(change) is :saved
+  }
+
+  expect account_file.parse(Fs.files["maya.json"]).approved == [days("2027-02-16", "2027-02-18")]
+}
+
+test "a file that was edited, emptied or removed meanwhile is left as it is" {
+  var file = open_file()
+  contents: Text? = each(account_json.replace("100", "101"), "{account_json}\n", "", none)
+  if contents is some(text) { io.save("maya.json", text) } else { io.remove("maya.json") }
+  expect file.make(february()) is :changed
+  expect Fs.files.get("maya.json").map(bytes => bytes.utf8_lossy()) == contents
+}
+
+test "a second form can't make the same change again" {
+  var first = open_file(), second = open_file()
+  expect first.make(february()) is :saved and second.make(february()) is :changed
+}
+
+test "after a power cut the file is the old one or the new, and the new if it was saved" {
+  var file = open_file()
+  steps = each(0..12)
+  Disk.power_loss_after = steps
+  is_saved = file.make(february()) is :saved
+  Disk.restart(each(0..10))
+
+  found = io.read_text("maya.json")
+  expect found == account_file.edited(account_json, february())
+    or (found == account_json and not is_saved)
+  if steps == 11 { expect is_saved }  // So no step was left out.
+}
+
+// The harms that must never happen: her file changes with no question on the screen, or the form
+// answers for an account other than the file's.
+test "whatever keys she presses, the file only changes when she confirms" {
+  steps = [
+    "v", "v", "a", "x", "x", "y", "y", "n", "\x1b", "\x1b", "\r", "\r", "w", "\x1b[B", "\x1b[A",
+  ]
+  var rng = random.new(u64(each(0..20)))
+  var file = open_file(), form = Form.new(account_file.parse(account_json), day("2027-01-06"))
+  var session = ui.Session.new((80, 24)), screen = ""
+  for _ in 0..120 {
+    keys = steps[rng.below(steps.size)]
+    confirms = (keys == "y" and screen.contains("Change your file"))
+      or (keys == "\r" and screen.contains("Ready to submit"))
+    before = io.read("maya.json")
+    session.send_keys(keys)
+    screen = session
+      .render((edit provider) => with ui.View = edit provider, Store = edit file {
+        view.show(edit form)
+      })
+      .text()
+
+    after = io.read("maya.json")
+    expect (after != before) == confirms
+    if session.has_quit() {
+      expect account_file.parse(after).waiting.last() == form.quote.request
+      file = OpenFile { path: "maya.json", contents: after }
+      form = Form.new(account_file.parse(after), day("2027-01-06"))
+      (session, screen) = (ui.Session.new((80, 24)), "")
+    }
+
+    expect form.quote.account == account_file.parse(after)
+  }
+}
