@@ -1,6 +1,7 @@
 // The changes that she can make to her approved and waiting leave.
-import ./account { Account }
-import ./leave { Leave, Status }
+import ./account { Account, balance_on, is_short_on, planned }
+import ./decision { is_acceptable }
+import ./leave { Day, Leave, Status }
 
 // `at` is a position in one of her two lists, since the same dates can be there more than once.
 pub type Change = submit(Leave) | approve(at: Size) | remove(status: Status, at: Size)
@@ -47,4 +48,46 @@ pub fn Change.made_to(self, account: Account) -> Account {
   }
 
   after
+}
+
+// Recording an approval changes no balance, with any request or with none.
+pub proof fn approval_keeps_balances(
+  before: Account,
+  at: Size,
+  after: Account,
+  request: Leave?,
+  day: Day,
+) {
+  require is_made(:approve(at), before, after)
+  claim after.hours_off(request, day) == before.hours_off(request, day)
+  claim balance_on(after, request, day) == balance_on(before, request, day)
+  decreases max(day - before.as_of, 0)
+
+  approval_keeps_vacations(before, at, after)
+  if day > before.as_of { approval_keeps_balances(before, at, after, request, day - 1) }
+}
+
+// Nor does it change whether any request is accepted, and so which later week is suggested.
+pub proof fn approval_keeps_decisions(
+  before: Account,
+  at: Size,
+  after: Account,
+  request: Leave,
+  today: Day,
+) {
+  require is_made(:approve(at), before, after)
+  claim is_acceptable(after, request, today) == is_acceptable(before, request, today)
+
+  approval_keeps_vacations(before, at, after)
+  prove every day: Day {
+    is_short_on(after, request, day) == is_short_on(before, request, day)
+  } by {
+    approval_keeps_balances(before, at, after, request, day)
+  }
+}
+
+proof fn approval_keeps_vacations(before: Account, at: Size, after: Account) {
+  require is_made(:approve(at), before, after)
+  claim every vacation in planned(before) { planned(after).has(vacation) }
+  claim every vacation in planned(after) { planned(before).has(vacation) }
 }
