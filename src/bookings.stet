@@ -1,5 +1,5 @@
 // Her list of all her approved and waiting leave. It knows nothing of the dates on the form.
-import ./account { Account, balance_on }
+import ./account { Account, balance_on, planned }
 import ./decision { goes_unpaid }
 import ./hours { Hours }
 import ./leave { Day, Leave, Status, date_of }
@@ -28,23 +28,62 @@ pub spec fn is_true_booking(account: Account, row: Booking) -> Bool {
     and row.is_short == has_unpaid_hours(account, row.leave)
 }
 
+spec fn start_of(leave: Leave) -> Int {
+  2 * leave.first + if leave.starts_at_midday { 1 } else { 0 }
+}
+
+// There's one row for each entry in her file, and they're in order of their first half days.
+pub spec fn is_true_list(account: Account, rows: [Booking]) -> Bool {
+  rows.size == account.approved.size + account.waiting.size
+    and (every row in rows { is_true_booking(account, row) })
+    and (every at in 0..account.approved.size {
+      any row in rows { row.status is :approved and row.at == at }
+    })
+    and (every at in 0..account.waiting.size {
+      any row in rows { row.status is :waiting and row.at == at }
+    })
+    and every i in 0..rows.size {
+      every j in i..rows.size { start_of(rows[i].leave) <= start_of(rows[j].leave) }
+    }
+}
+
 // Returns them earliest first. In a tie, approved leave comes first, and then the file's order.
 pub fn all(account: Account) -> List<Booking> {
-  claim every row in result { is_true_booking(account, row) }
-  claim result.size == account.approved.size + account.waiting.size
+  claim is_true_list(account, result)
 
   balances = morning_balances(account)
-  var rows = List<Booking>()
-  for at, leave in account.approved { rows.push(booking(account, balances, leave, :approved, at)) }
-  for at, leave in account.waiting { rows.push(booking(account, balances, leave, :waiting, at)) }
+  var rows = rows_for(account, balances, :approved) + rows_for(account, balances, :waiting)
   rows.sort_by(row => (row.leave.first, row.leave.starts_at_midday))
   rows
 }
 
-// Returns the earliest of her `rows` that's covered now, and is short once her account is `after`.
-pub fn first_left_short(rows: [Booking], after: Account) -> Booking? {
-  for row in all(after) {
-    if row.is_short and rows.any(was => was.leave == row.leave and not was.is_short) { return row }
+spec fn is_left_short(before: Account, after: Account, leave: Leave) -> Bool {
+  not has_unpaid_hours(before, leave) and has_unpaid_hours(after, leave)
+}
+
+// Returns the earliest leave that's covered before some other is removed, and is short afterward.
+pub fn first_left_short(before: Account, after: Account) -> Booking? {
+  proved require every leave in planned(after) { planned(before).has(leave) }
+  claim if result is some(row) {
+    is_true_booking(after, row) and is_left_short(before, after, row.leave)
+  }
+
+  claim every leave in planned(after) {
+    if is_left_short(before, after, leave) {
+      result is some(row) and start_of(row.leave) <= start_of(leave)
+    }
+  }
+
+  balances = morning_balances(before)
+  rows = all(after)
+  prove every leave in planned(after) {
+    any row in rows { row.leave == leave }
+  }
+
+  for at, row in rows {
+    invariant every earlier in rows[..at] { not is_left_short(before, after, earlier.leave) }
+
+    if row.is_short and not is_ever_unpaid(before, balances, row.leave) { return row }
   }
 
   none
@@ -73,15 +112,26 @@ fn morning_balances(account: Account) -> List<Hours> {
   balances
 }
 
-fn booking(account: Account, balances: [Hours], leave: Leave, status: Status, at: Size) -> Booking {
-  proved require has_each_morning(account, balances) and list_for(account, status).get(at) == leave
-  claim is_true_booking(account, result)
+fn rows_for(account: Account, balances: [Hours], status: Status) -> List<Booking> {
+  proved require has_each_morning(account, balances)
+  claim result.size == list_for(account, status).size
+  claim every at, row in result {
+    row.status == status and row.at == at and is_true_booking(account, row)
+  }
 
-  is_short = is_ever_unpaid(account, balances, leave)
-  Booking { leave, status, at, price: account.schedule.price(leave), is_short }
+  var rows = List<Booking>()
+  for at, leave in if status is :approved { account.approved } else { account.waiting } {
+    is_short = is_ever_unpaid(account, balances, leave)
+    rows.push(Booking { leave, status, at, price: account.schedule.price(leave), is_short })
+  }
+
+  rows
 }
 
 fn is_ever_unpaid(account: Account, balances: [Hours], leave: Leave) -> Bool {
+  proved require has_each_morning(account, balances) and planned(account).has(leave)
+  claim result == has_unpaid_hours(account, leave)
+
   for day in max(leave.first, account.as_of)..leave.last + 1 {
     if is_unpaid_on(account, leave, day, balances[day - account.as_of]) { return true }
   }
@@ -91,6 +141,9 @@ fn is_ever_unpaid(account: Account, balances: [Hours], leave: Leave) -> Bool {
 
 // The morning is paid for first, so the afternoon needs enough for all of the day's leave.
 fn is_unpaid_on(account: Account, leave: Leave, day: Day, hours: Hours) -> Bool {
+  proved require planned(account).has(leave) and hours >= 0
+  claim result == goes_unpaid(account, leave, day, hours)
+
   (leave.includes(day, :morning) and account.schedule.hours(day, :morning) > hours)
     or (leave.includes(day, :afternoon)
       and account.schedule.hours(day, :afternoon) > 0

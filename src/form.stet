@@ -1,8 +1,8 @@
 // The state of the form, and what she can do to it. This module knows nothing about the screen.
 import time
 import ./account { Account }
-import ./bookings { Booking }
-import ./change { Change }
+import ./bookings { Booking, is_true_booking, is_true_list }
+import ./change { Change, is_made }
 import ./leave { Day, Leave, date_of }
 import ./quote { Quote }
 import ./store { Store }
@@ -15,6 +15,18 @@ pub data Listing { rows: List<Booking>, chosen: Size, question: Question? = none
 
 // What she's asked before the chosen row is approved or removed.
 pub data Question { row: Booking, change: Change, left_short: Booking? = none }
+
+// The change is to the row that the question names, and never cancels a vacation that has begun.
+spec fn is_fair(question: Question, account: Account, today: Day) -> Bool {
+  row = question.row
+  is_true_booking(account, row) and match question.change {
+    :submit(_) => false
+    :approve(at) => row.status is :waiting and at == row.at
+    :remove(status, at) => status == row.status
+      and at == row.at
+      and (status is :waiting or row.leave.first >= max(today, account.as_of))
+  }
+}
 
 const date_digits = 8
 
@@ -29,8 +41,17 @@ pub type Form {
   // Whatever keys she presses, only a request that wasn't refused is reviewed or submitted.
   claim if @stage is :reviewing | :submitted { @quote.refusal is none }
 
+  // Her list, and any question about it, are those of her account as it is now.
+  claim if @stage is :listing(listing) {
+    is_true_list(@quote.account, listing.rows)
+      and if listing.question is some(question) { is_fair(question, @quote.account, @quote.today) }
+  }
+
   // Her account only changes when she confirms a change.
   claim every method except [confirm] { identical(@quote.account, old @quote.account) }
+
+  // Nothing else leads to a printed request.
+  claim every method except [submit] { @stage is not :submitted or (old @stage) is :submitted }
 
   // No key changes today's date. A request is only submitted from its review, which ends if the
   // dates change.
@@ -163,6 +184,15 @@ pub fn Form.review(edit self) {
 pub fn Form.go_back(edit self) { (@stage, @notice) = (:choosing, "") }
 
 pub fn Form.submit(edit self) {
+  // Only the request under review is saved, and it isn't submitted unless it has been.
+  claim before Store.save(change, after) {
+    (old @stage) is :reviewing
+      and change == :submit(old @quote.request)
+      and is_made(change, old @quote.account, after)
+  }
+
+  claim if @stage != old @stage { Store.save returned :saved }
+
   if @stage is :reviewing and @save(:submit(@quote.request)) is not none { @stage = :submitted }
 }
 
@@ -208,14 +238,13 @@ pub fn Form.ask_to_approve(edit self) {
 
 pub fn Form.ask_to_remove(edit self) {
   row = @chosen_row() else return
-  :listing(listing) = @stage else return
   if row.status is :approved and row.leave.first < @quote.today {
     @notice = "This vacation began before today, so it can't be cancelled."
   } else if row.status is :approved and row.leave.first < @quote.account.as_of {
     @notice = "This vacation starts before your balance's date, so it can't be cancelled."
   } else {
     change = Change.remove(row.status, row.at)
-    left_short = bookings.first_left_short(listing.rows, change.made_to(@quote.account))
+    left_short = bookings.first_left_short(@quote.account, change.made_to(@quote.account))
     @set_question(Question { row, change, left_short })
   }
 }
@@ -223,11 +252,26 @@ pub fn Form.ask_to_remove(edit self) {
 pub fn Form.decline(edit self) { @set_question(none) }
 
 fn Form.set_question(edit self, question: Question?) {
+  proved require if question is some(asked) { is_fair(asked, @quote.account, @quote.today) }
+
   if edit @stage is :listing(listing) { (listing.question, @notice) = (question, "") }
 }
 
 // Makes the change that she was asked about, and answers afresh for the dates on the form.
 pub fn Form.confirm(edit self) {
+  claim before Store.save(change, after) {
+    (old @stage) is :listing(listing)
+      and listing.question?.change == change
+      and is_made(change, old @quote.account, after)
+  }
+
+  // The form goes by what was saved. If nothing was, it stays as it is.
+  claim every Store.save(_, after) returned answer {
+    if answer is :saved { identical(@quote.account, after) }
+  }
+
+  claim Store.save returned :saved or (identical(@quote, old @quote) and @stage == old @stage)
+
   :listing(Listing { chosen: was_chosen, question: some(question), .. }) = @stage else return
   account = @save(question.change) else return
 

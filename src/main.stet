@@ -15,6 +15,10 @@ import ./store { OpenFile, Store }
 import ./view
 import ./wording
 
+// Her file is only written when she submits a request or confirms a change.
+claim never uses files except [files.read, OpenFile.save]
+claim never uses Store.save except [Form.submit, Form.confirm]
+
 // Prices a request for time off, and checks it against the leave account in FILE.
 data Options {
   file: cli.File,

@@ -17,6 +17,14 @@ pub data OpenFile {
 
 pub OpenFile is Store {
   fn save(edit self, change: Change, after: Account) -> Store.save {
+    // What's written opens again, as the changed account.
+    claim before Snapshot.replace_if_unchanged(seen, _, written) {
+      seen.bytes == old @contents
+        and last account_file.parse(parsed) returned account
+        and parsed == written
+        and account == after
+    }
+
     contents = checked_edit(@contents, change, after) catch e { panic("it was read before: {e}") }
     Snapshot { bytes: copy @contents }.replace_if_unchanged(@path, contents) catch e {
       if e.reason is :changed { return :changed }
