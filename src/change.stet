@@ -63,7 +63,6 @@ pub proof fn approval_keeps_balances(
   claim balance_on(after, request, day) == balance_on(before, request, day)
   decreases max(day - before.as_of, 0)
 
-  approval_keeps_vacations(before, at, after)
   if day > before.as_of { approval_keeps_balances(before, at, after, request, day - 1) }
 }
 
@@ -78,16 +77,9 @@ pub proof fn approval_keeps_decisions(
   require is_made(:approve(at), before, after)
   claim is_acceptable(after, request, today) == is_acceptable(before, request, today)
 
-  approval_keeps_vacations(before, at, after)
   prove every day: Day {
     is_short_on(after, request, day) == is_short_on(before, request, day)
   } by {
     approval_keeps_balances(before, at, after, request, day)
   }
-}
-
-proof fn approval_keeps_vacations(before: Account, at: Size, after: Account) {
-  require is_made(:approve(at), before, after)
-  claim every vacation in planned(before) { planned(after).has(vacation) }
-  claim every vacation in planned(after) { planned(before).has(vacation) }
 }
