@@ -48,7 +48,7 @@ data Vacation {
   where first < last or (first == last and not (starts_at_midday and ends_at_midday)),
     "must end after it starts"
 
-File is Json
+File is Json { is_saved = true }
 Vacation is Json
 
 pub data Invalid { message: LogLine }
