@@ -1,5 +1,6 @@
 #!/usr/bin/env python3
 """Runs the built program, $PROGRAM, on a long career's account and on the longest request."""
+import contextlib
 import datetime
 import fcntl
 import json
@@ -41,15 +42,28 @@ def press(keyboard, keys, expected):
     return output
 
 
-def request(years, first, far, back):
-    """Asks for a break from `first` to `far`, which is too long, and then for just the day `far`."""
-    write_account(years)
+@contextlib.contextmanager
+def open_form(output=None):
     keyboard, terminal = pty.openpty()
     fcntl.ioctl(terminal, termios.TIOCSWINSZ, struct.pack("4H", 24, 80, 0, 0))
     command = [os.environ["PROGRAM"], "account.json", "--today", "2027-01-06"]
-    program = subprocess.Popen(command, stdin=terminal, stdout=terminal)
+    program = subprocess.Popen(command, stdin=terminal, stdout=output or terminal)
     os.close(terminal)
     try:
+        yield keyboard, program
+    finally:
+        program.kill()
+
+
+def read_account():
+    with open("account.json") as file:
+        return json.load(file)
+
+
+def request(years, first, far, back):
+    """Asks for a break from `first` to `far`, which is too long, and then for just the day `far`."""
+    write_account(years)
+    with open_form() as (keyboard, program):
         # Ctrl-L has the whole screen sent again, and not just what has changed.
         press(keyboard, b"", b"Time off for Maya")
         press(keyboard, b"%s\r%s\r\x0c" % (first, far), b"in any of the next 260 weeks")
@@ -57,11 +71,30 @@ def request(years, first, far, back):
         printed = press(keyboard, b"\r\r", b"saved in your file")
         assert b"Back at work:  %s\r\n" % back in printed, printed
         assert program.wait(60) == 0
-        with open("account.json") as file:
-            assert [entry["first"] for entry in json.load(file)["waiting"]] == [far.decode()]
-    finally:
-        program.kill()
+        assert [entry["first"] for entry in read_account()["waiting"]] == [far.decode()]
+
+
+def approve_and_cancel():
+    """Approves the request that's waiting, and then cancels the first vacation that's to come."""
+    expected = read_account()
+    expected["approved"].append(expected["waiting"].pop())
+    del expected["approved"][1]
+    with open_form() as (keyboard, program):
+        press(keyboard, b"", b"Time off for Maya")
+        press(keyboard, b"v\x1b[Fa\x0c", b"Was this waiting request approved?")
+        press(keyboard, b"y\x1b[H\x1b[Bx\x0c", b"Cancel this approved vacation?")
+        press(keyboard, b"yq", b"")
+        assert program.wait(60) == 0
+        assert read_account() == expected
+
+
+def print_to_a_pipe():
+    with open_form(output=subprocess.PIPE) as (_, program):
+        assert program.wait(60) == 1 and program.stdout.read() == b""
 
 
 request(years=50, first=b"2070-06-03", far=b"2080-06-04", back=b"Wed 5 Jun 2080, in the morning")
+approve_and_cancel()
 request(years=1, first=b"2030-06-04", far=b"9999-12-31", back=b"Not before the calendar ends")
+approve_and_cancel()
+print_to_a_pipe()
