@@ -25,6 +25,10 @@ pub OpenFile is Store {
         and account == after
     }
 
+    // Reading a named pipe again, to see whether it has changed, would never end.
+    found = io.stat(@path) catch e { return :failed("{e.reason}") }
+    if found is some(stat) and stat.kind is not :file { return :failed("it isn't a plain file") }
+
     contents = checked_edit(@contents, change, after) catch e { panic("it was read before: {e}") }
     Snapshot { bytes: copy @contents }.replace_if_unchanged(@path, contents) catch e {
       if e.reason is :changed { return :changed }

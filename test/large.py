@@ -1,5 +1,5 @@
 #!/usr/bin/env python3
-"""Runs the built program, $PROGRAM, on a long career's account and on the longest request."""
+"""Runs the built program, $PROGRAM, on a long career's account, on the longest request and on pipes."""
 import contextlib
 import datetime
 import fcntl
@@ -89,8 +89,22 @@ def approve_and_cancel():
 
 
 def print_to_a_pipe():
+    write_account(years=1)
     with open_form(output=subprocess.PIPE) as (_, program):
         assert program.wait(60) == 1 and program.stdout.read() == b""
+
+
+def submit_from_a_pipe():
+    write_account(years=1)
+    os.rename("account.json", "plain.json")
+    os.mkfifo("account.json")
+    with open_form() as (keyboard, program):
+        subprocess.run(["cp", "plain.json", "account.json"], check=True, timeout=60)
+        press(keyboard, b"", b"Time off for Maya")
+        press(keyboard, b"20300604\r20300604\r\r\r\x0c", b"it isn't a plain file")
+        press(keyboard, b"q", b"")
+        assert program.wait(60) == 0
+    os.remove("account.json")
 
 
 request(years=50, first=b"2070-06-03", far=b"2080-06-04", back=b"Wed 5 Jun 2080, in the morning")
@@ -98,3 +112,4 @@ approve_and_cancel()
 request(years=1, first=b"2030-06-04", far=b"9999-12-31", back=b"Not before the calendar ends")
 approve_and_cancel()
 print_to_a_pipe()
+submit_from_a_pipe()
