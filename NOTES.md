@@ -45,3 +45,4 @@
 - Any waiting request can be approved, which moves it to the end of `approved`, or removed. An approved vacation can be cancelled unless its first day is before today or `as_of`.
 - If removing leave would leave other leave short that's covered now, the question names the first such row. She can still go ahead.
 - A change is saved at once, and keeps every other value in the file, and their order. If the file can't be saved, or differs by any byte from what the form last read or saved, nothing changes and nothing is printed. The review or the question stays open and says why.
+- If the disk fails after the new file has taken the old one's place, the change counts as saved, since it's in the file.
