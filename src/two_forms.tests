@@ -1,11 +1,14 @@
 // These tests run the real main as two processes, which have one disk and a terminal each.
+import json
 import sim
 import extra/tui
 import server/scenarios { HostProcess, becomes_true, read_file, start_command, write_file }
 import ./account_file
-import ./helpers { account_json, days }
+import ./helpers { days }
 import ./leave { Leave }
 import ./main
+
+const example: [u8] = embed "../examples/maya.json"
 
 fn shows(form: HostProcess, text: Str) -> Bool {
   var pane = tui.Pane.new(80, 24, 0)
@@ -24,7 +27,7 @@ fn open_form() -> HostProcess {
 
 // Either request is covered by itself, but not with the other.
 fn review_both() -> (HostProcess, HostProcess) {
-  write_file("maya.json", account_json.replace(`"this_year": 10`, `"this_year": 0`))
+  write_file("maya.json", example)
   (first, second) = (open_form(), open_form())
   press(first, "2027-02-16\r2027-02-18\r\r", "Ready to submit")
   press(second, "2027-03-02\r2027-03-04\r\r", "Ready to submit")
@@ -45,6 +48,21 @@ fn waiting() -> List<Leave> {
   account_file.parse(read_file("maya.json") else panic("it's gone")).waiting
 }
 
+test "a request is printed, and counts the next time that the form is opened" with scenarios {
+  scenarios.run(main.main, autostart: false, () => {
+    write_file("maya.json", example)
+    form = open_form()
+    press(form, "2027-02-16\r2027-02-18\r\r", "Ready to submit")
+    expect submit(form) and waiting() == [days("2027-02-16", "2027-02-18")]
+    expect form.terminal_output().contains("Leave used:    24 h, with 16 h from carryover")
+
+    var others = json.parse(read_file("maya.json") else panic("it's gone")).tree()
+    _ = others.remove("waiting")
+    expect others == json.parse(example).tree()
+    press(open_form(), "2027-03-02\r2027-03-04\r", "Your plans would be 20 h short.")
+  })
+}
+
 test "the second of two forms is told that the file has changed" with scenarios {
   scenarios.run(main.main, autostart: false, () => {
     (first, second) = review_both()
@@ -54,7 +72,6 @@ test "the second of two forms is told that the file has changed" with scenarios 
     second.type_text("q")
     expect second.wait_for_exit(1s) == 0
     expect not second.terminal_output().contains("This request is saved")
-    press(open_form(), "2027-03-02\r2027-03-04\r", "Not covered")
   })
 }
 
