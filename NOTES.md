@@ -1,7 +1,8 @@
 # Notes
 
 ## Open questions about the spec
-- Should a waiting request from before the balance's `as_of` still be charged? It goes on counting after its dates, but it counts exactly as an approved vacation does, and approving it mustn't change a balance. So its days before `as_of` are taken to be paid for already, and removing it doesn't give those hours back.
+- Should `p` postpone a request to dates that the form would refuse for an overlap or a shortage? The ticket doesn't list those among its refusals, but `p` gives her a request to send, so rules 1, 2 and 10 apply. For now it says why, and does nothing.
+- Should `p` refuse a request that starts before the balance's `as_of`, if its new first day doesn't? The ticket only limits the new first day, so for now it's allowed, and the new dates are charged in full. Its old days before `as_of` aren't given back (rules 13 and 14), and the question warns her of that. If her balance really had paid for them, she has to correct it herself, or she pays twice (rule 15).
 
 ## Rules that must always hold
 1. I'm never given a request that I won't have the hours for, and I'm not refused one that I will.
@@ -16,6 +17,9 @@
 10. No hour is promised twice: a request that I'm given is covered together with all my approved and waiting leave, and shares no working hours with any of it.
 11. Recording an approval changes no decision and no balance.
 12. My file is always whole, and opens again. It changes only by what I've confirmed, and every printed request is in it.
+13. A waiting request's days before my balance's date are taken as paid for.
+14. Postponing changes the dates of that one request, and nothing else in my file.
+15. A postponed request is paid for once, at its new dates. Its old dates hold no hours.
 
 ## Other rules
 - A waiting request counts exactly as an approved vacation does, even after its dates have passed. Below, "a vacation" and "planned leave" mean either kind. A half day that's in both lists is charged once, as approved.
@@ -29,7 +33,7 @@
 - On 1 January, all that's left of the year's hours becomes carryover, and older carryover is gone. When carryover expires on the eve of a 1st, it makes room under the cap for that day's earnings.
 - An expiry of `02-29` means the end of February in any year.
 - Leave is paid for day by day, so a long break can use hours that are earned during it, but can't borrow them earlier.
-- Planned leave before the balance's `as_of` is taken to be paid for already.
+- Planned leave before the balance's `as_of` is taken to be paid for already, and removing it doesn't give those hours back.
 - A request that shares working hours with a vacation is refused, and gets a later week. One that's in the past, or costs nothing, gets no suggestion.
 - A later week keeps the weekdays and half days, and is priced again, so a holiday can make it fit. A week in which the break would cost nothing is passed over.
 - She's back at the start of the first half day after the break that has scheduled hours, and is neither a holiday nor planned leave. That can be the same afternoon. The balance that she comes back to counts all that expires, is earned or goes on planned leave before then. It sets nothing aside for later vacations.
@@ -44,5 +48,6 @@
 - A row's price is that of all its scheduled hours, even those that another row shares or that are before `as_of`. It's marked as short if any of its half days isn't fully paid for, without the dates on the form. A day's morning is paid for first.
 - Any waiting request can be approved, which moves it to the end of `approved`, or removed. An approved vacation can be cancelled unless its first day is before today or `as_of`.
 - If removing leave would leave other leave short that's covered now, the question names the first such row. She can still go ahead.
+- Postponing moves a waiting request seven days later, with its half days, and keeps its place in `waiting`. The new dates are decided, priced and printed as a new request would be if that one entry were gone. A refusal gets no later week, and a request can't be moved off the calendar.
 - A change is saved at once, and keeps every other value in the file, and their order. If the file can't be saved, or differs by any byte from what the form last read or saved, nothing changes and nothing is printed. The review or the question stays open and says why.
 - If the disk fails after the new file has taken the old one's place, the change counts as saved, since it's in the file.
