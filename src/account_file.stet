@@ -111,7 +111,7 @@ fn entry_for(leave: Leave) -> Text {
   })
 }
 
-// The file's fields in her order, each as she wrote it.
+// The fields of the file or of an entry, in her order, each as she wrote it.
 type Fields = Map<Text, RawJson>
 
 // Returns the file with this change made. Only the lists that it touches are laid out afresh.
@@ -124,10 +124,24 @@ pub fn edited(contents: [u8], change: Change) -> Text {
       add_entry(edit fields, :approved, entry)
     }
     :remove(status, at) => _ = remove_entry(edit fields, status, at)
+    :postpone(at, moved) => {
+      var entries = entries_of(fields, :waiting)
+      entries[at] = with_later_dates(entries[at], moved)
+      set_entries(edit fields, :waiting, entries)
+    }
   }
 
   lines = fields.map((name, value) => "  {json.quote(name)}: {value.text()}")
   "\{\n{lines.join(",\n")}\n}\n"
+}
+
+// The rest of the entry stays as she wrote it. The last day is replaced first, since the new first
+// day can be the old last one.
+fn with_later_dates(entry: Str, moved: Leave) -> Text {
+  written = json.decode<Fields>(entry)
+  entry
+    .replace(written["last"].text(), json.encode(date_of(moved.last)))
+    .replace(written["first"].text(), json.encode(date_of(moved.first)))
 }
 
 fn add_entry(edit fields: Fields, list: Status, entry: Str) {

@@ -138,6 +138,20 @@ test "a change leaves the rest of the file as she wrote it" {
       + "\n"
 }
 
+test "postponing changes only the dates of one entry, even if another has the same" {
+  expect edited(handwritten, :postpone(0, days("2027-03-09", "2027-03-09")))
+    == handwritten.replace(`03-02", "first": "2027-03-02`, `03-09", "first": "2027-03-09`) + "\n"
+  expect edited(handwritten, :postpone(1, days("2027-02-08", "2027-02-09")))
+    == handwritten.replace("02-01", "02-08").replace("02-02", "02-09") + "\n"
+}
+
+test "a request can be postponed to its own last day, however its entry is spelled" {
+  long = handwritten.replace("02-02", "02-08")
+  contents = each(long, long.replace("2027-02", `2027\u002d02`), long.replace("last", `l\u0061st`))
+  moved = days("2027-02-08", "2027-02-15")
+  expect parse(edited(contents, :postpone(1, moved))).waiting[1] == moved
+}
+
 test "a file only gets a waiting list once she submits" {
   expect not edited(account_json, :remove(:approved, 0)).contains("waiting")
 
@@ -159,11 +173,15 @@ test "a file can be changed however its editor wrote it" {
 test "after any changes, the file opens as the changed account" (steps: List<(u8, u8, Leave)>) {
   var contents: Text = each(account_json, handwritten), account = parse(contents)
   for (kind, at, leave) in steps.first_items(12) {
-    change: Change = match kind % 4 {
+    change: Change = match kind % 5 {
       0 => :submit(leave)
       1 => :approve(at % 3)
       2 => :remove(:waiting, at % 3)
-      else => :remove(:approved, at % 3)
+      3 => :remove(:approved, at % 3)
+      else => {
+        moved = account.waiting.get(at % 3)?.weeks_later(1) else continue
+        :postpone(at % 3, moved)
+      }
     }
 
     if not change.fits(account) { continue }

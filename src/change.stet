@@ -4,14 +4,20 @@ import ./decision { is_acceptable }
 import ./leave { Day, Leave, Status }
 
 // `at` is a position in one of her two lists, since the same dates can be there more than once.
-pub type Change = submit(Leave) | approve(at: Size) | remove(status: Status, at: Size)
+pub type Change =
+  | submit(Leave)
+  | approve(at: Size)
+  | remove(status: Status, at: Size)
+  | postpone(at: Size, moved: Leave)
 
-// Whether the entry that it's about is there.
+// Whether the entry that it's about is there, and any new dates are that entry's, a week later.
 pub fn Change.fits(self, account: Account) -> Bool {
   match self {
     :submit(_) => true
     :approve(at) | :remove(:waiting, at) => at < account.waiting.size
     :remove(:approved, at) => at < account.approved.size
+    :postpone(at, moved) =>
+      at < account.waiting.size and account.waiting[at].weeks_later(1) == moved
   }
 }
 
@@ -19,7 +25,7 @@ spec fn without(list: [Leave], at: Int) -> [Leave] {
   if 0 <= at < list.size { list[..at] + list[at + 1..] } else { list }
 }
 
-// One entry is added, moved or removed, and all else stays as it was.
+// One entry is added, moved, removed or given new dates, and all else stays as it was.
 pub spec fn is_made(change: Change, before: Account, after: Account) -> Bool {
   change.fits(before)
     and identical(after, Account { ..before, approved: after.approved, waiting: after.waiting })
@@ -32,6 +38,8 @@ pub spec fn is_made(change: Change, before: Account, after: Account) -> Bool {
         after.approved == before.approved and after.waiting == without(before.waiting, at)
       :remove(:approved, at) =>
         after.approved == without(before.approved, at) and after.waiting == before.waiting
+      :postpone(at, moved) => after.approved == before.approved
+        and after.waiting == before.waiting[..at] + [moved] + before.waiting[at + 1..]
     }
 }
 
@@ -45,6 +53,7 @@ pub fn Change.made_to(self, account: Account) -> Account {
     :approve(at) => after.approved.push(after.waiting.remove(at))
     :remove(:waiting, at) => _ = after.waiting.remove(at)
     :remove(:approved, at) => _ = after.approved.remove(at)
+    :postpone(at, moved) => after.waiting[at] = moved
   }
 
   after

@@ -20,7 +20,7 @@ pub data Question { row: Booking, change: Change, left_short: Booking? = none }
 spec fn is_fair(question: Question, account: Account, today: Day) -> Bool {
   row = question.row
   is_true_booking(account, row) and match question.change {
-    :submit(_) => false
+    :submit(_) | :postpone(_, _) => false
     :approve(at) => row.status is :waiting and at == row.at
     :remove(status, at) => status == row.status
       and at == row.at
