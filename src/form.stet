@@ -6,22 +6,34 @@ import ./change { Change, is_made }
 import ./leave { Day, Leave, date_of }
 import ./quote { Quote }
 import ./store { Store }
+import ./wording
 
 pub type End = first | last
-pub type Stage = choosing | reviewing | submitted | listing(Listing)
+
+pub type Stage =
+  | choosing
+  | reviewing
+  | submitted
+  | listing(Listing)
+  | postponed(replaced: Leave, replacement: Quote)
 
 // Her list of leave, while it's open. `chosen` is 0 if the list is empty.
 pub data Listing { rows: List<Booking>, chosen: Size, question: Question? = none }
 
-// What she's asked before the chosen row is approved or removed.
-pub data Question { row: Booking, change: Change, left_short: Booking? = none }
+// What she's asked before the chosen row is approved, removed or postponed.
+pub data Question {
+  row: Booking,
+  change: Change,
+  left_short: Booking? = none,
+  replacement: Quote? = none,  // the request that's printed if she postpones the row
+}
 
 // The change is to the row that the question names, and never cancels a vacation that has begun.
 spec fn is_fair(question: Question, account: Account, today: Day) -> Bool {
   row = question.row
   is_true_booking(account, row) and match question.change {
-    :submit(_) | :postpone(_, _) => false
-    :approve(at) => row.status is :waiting and at == row.at
+    :submit(_) => false
+    :approve(at) | :postpone(at, _) => row.status is :waiting and at == row.at
     :remove(status, at) => status == row.status
       and at == row.at
       and (status is :waiting or row.leave.first >= max(today, account.as_of))
@@ -249,6 +261,24 @@ pub fn Form.ask_to_remove(edit self) {
   }
 }
 
+// The new dates are a request like any other, made as if she had first removed the old ones.
+pub fn Form.ask_to_postpone(edit self) {
+  row = @chosen_row() else return
+  if row.status is :approved {
+    @notice = "Only a waiting request can be postponed."
+    return
+  }
+
+  moved = row.leave.weeks_later(1) else return @refuse_end_of_calendar()
+  without_row = Change.remove(:waiting, row.at).made_to(@quote.account)
+  replacement = Quote.new(without_row, @quote.today, moved)
+  if replacement.refusal is some(reason) {
+    @notice = wording.not_postponed(replacement, reason)
+  } else {
+    @set_question(Question { row, change: :postpone(row.at, moved), replacement })
+  }
+}
+
 pub fn Form.decline(edit self) { @set_question(none) }
 
 fn Form.set_question(edit self, question: Question?) {
@@ -257,7 +287,8 @@ fn Form.set_question(edit self, question: Question?) {
   if edit @stage is :listing(listing) { (listing.question, @notice) = (question, "") }
 }
 
-// Makes the change that she was asked about, and answers afresh for the dates on the form.
+// Makes the change that she was asked about, and answers afresh for the dates on the form. After
+// postponing there's no need to, since the form closes.
 pub fn Form.confirm(edit self) {
   claim before Store.save(change, after) {
     (old @stage) is :listing(listing)
@@ -267,13 +298,19 @@ pub fn Form.confirm(edit self) {
 
   // The form goes by what was saved. If nothing was, it stays as it is.
   claim every Store.save(_, after) returned answer {
-    if answer is :saved { identical(@quote.account, after) }
+    if answer is :saved {
+      identical(@quote.account, after) or @stage is :postponed(_, _)
+    }
   }
 
   claim Store.save returned :saved or (identical(@quote, old @quote) and @stage == old @stage)
 
-  :listing(Listing { chosen: was_chosen, question: some(question), .. }) = @stage else return
+  :listing(Listing { chosen: was_chosen, question: some(question), .. }) = copy @stage else return
   account = @save(question.change) else return
+  if question.replacement is some(replacement) {
+    @stage = :postponed(question.row.leave, replacement)
+    return
+  }
 
   // An approved request stays chosen, though it can move among rows that start when it does.
   rows = bookings.all(account)

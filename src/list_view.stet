@@ -19,17 +19,19 @@ pub fn show(listing: Listing, edit form: Form) {
   })
 
   if not form.notice.is_empty() and listing.question is none {
-    ui.label(" {form.notice}", style: complaint)
+    ui.column(padding: (1, 0), () => ui.text(form.notice, style: complaint))
   }
 
   hints([
     ("Up/Down", "choose"),
+    ("p", "postpone"),
     ("a", "approve"),
     ("x", "remove or cancel"),
     ("Esc", "back"),
     ("q", "quit"),
   ])
 
+  if ui.is_pressed(:char('p')) { form.ask_to_postpone() }
   if ui.is_pressed(:char('a')) { form.ask_to_approve() }
   if ui.is_pressed(:char('x')) { form.ask_to_remove() }
   if ui.is_pressed(:escape) { form.go_back() }
@@ -41,7 +43,11 @@ fn question_dialog(question: Question, edit form: Form) {
   ui.dialog("question", "Change your file", width: :fixed(70), () => {
     ui.column(padding: (1, 1), () => for line in wording.question(question) { ui.text(line) })
     dialog_keys(form.notice, [("y", "yes"), ("n/Esc", "no")])
-    if ui.is_pressed(:char('y')) { form.confirm() }
+    if ui.is_pressed(:char('y')) {
+      form.confirm()
+      if form.stage is :postponed(_, _) { ui.quit() }
+    }
+
     if ui.is_pressed(:char('n')) or ui.is_pressed(:escape) { form.decline() }
   })
 }

@@ -231,3 +231,149 @@ test "the forecast can be drawn after the months that it was scrolled to are gon
   _ = screen.press("{"]".repeat(60)}vxy")
   expect screen.press(escape).contains("│Jan 2027")
 }
+
+// Returns the request that's printed once the form has closed.
+fn Screen.letter(self) -> List<Text> {
+  expect @session.has_quit()
+  :postponed(replaced, replacement) = @form.stage else panic("nothing was postponed")
+  wording.letter(replacement, replaced)
+}
+
+fn with_waiting(take waiting: List<Leave>) -> Account { Account { ..example_account(), waiting } }
+
+// Presses p and y on the first waiting request, expects no change, and returns the screen.
+fn refused_postponement(account: Account, today: Str = "2027-01-06") -> Text {
+  var screen = Screen.new(account, today)
+  list = rows(screen.press("v"))
+  at = list.find_where(row => row.contains("waiting")) else panic("nothing is waiting")
+  shown = screen.press("{up.repeat(list.size)}{down.repeat(at)}py")
+  expect Store.changes.is_empty() and not screen.session.has_quit()
+  shown
+}
+
+test "p asks first, and only y postpones, whatever dates are on the form" {
+  var screen = Screen.new(with_february_waiting())
+  list = screen.press("{each("", march, "2027-02-23\r2027-02-25\r", "2027")}v{down}")
+  expect list.contains(
+    "Up/Down choose  p postpone  a approve  x remove or cancel  Esc back  q quit"
+  )
+
+  question = screen.press("p")
+  expect question.contains("Postpone this waiting request by a week?")
+  expect question.contains("│  Tue 16 Feb to Thu 18 Feb 2027  ")
+  expect question.contains("The new dates take 24 h, with 16 h from carryover:")
+  expect question.contains("│  Tue 23 Feb to Thu 25 Feb 2027  ")
+  expect not question.contains("paid for") and not question.contains("No holidays")
+  expect screen.press("p\r{down}ax") == question
+  expect screen.press(each("n", escape)) == list and Store.changes.is_empty()
+
+  _ = screen.press("py")
+  expect Store.changes == [:postpone(0, days("2027-02-23", "2027-02-25"))]
+  expect screen.letter() == [
+    "Time off request from Maya",
+    "Replaces:      Tue 16 Feb to Thu 18 Feb 2027",
+    "First day:     Tue 23 Feb 2027, whole day",
+    "Last day:      Thu 25 Feb 2027, whole day",
+    "Leave used:    24 h, with 16 h from carryover",
+    "Holidays:      None",
+    "Back at work:  Fri 26 Feb 2027, in the morning",
+    "Balance then:  16 h, as projected on Wed 6 Jan 2027",
+  ]
+}
+
+test "p does nothing on an approved row, or in an empty list" {
+  var screen = Screen.new(example_account())
+  expect screen.press("v{down}py").contains("Only a waiting request can be postponed.")
+
+  var empty = Screen.new(account_with(0, 0))
+  list = empty.press("v")
+  expect empty.press("py") == list and Store.changes.is_empty()
+}
+
+test "a request can be postponed to today, and no earlier" {
+  expect refused_postponement(with_february_waiting(), "2027-02-24")
+    .contains("The earliest day that you can ask for is Wed 24 Feb 2027.")
+
+  var screen = Screen.new(with_february_waiting(), "2027-02-23")
+  _ = screen.press("v{up}py")
+  expect screen.letter()[4..] == [
+    "Leave used:    24 h, with 16 h from carryover",
+    "Holidays:      None",
+    "Back at work:  Fri 26 Feb 2027, in the morning",
+    "Balance then:  16 h, as projected on Tue 23 Feb 2027",
+  ]
+}
+
+test "a request can be postponed to her balance's date, with a warning, and no earlier" {
+  expect refused_postponement(Account { ..with_february_waiting(), as_of: day("2027-02-24") })
+    .contains("The earliest day that you can ask for is Wed 24 Feb 2027.")
+
+  (as_of, is_warned) = each(("2027-02-16", false), ("2027-02-17", true), ("2027-02-23", true))
+  var screen = Screen.new(Account { ..with_february_waiting(), as_of: day(as_of) })
+  expect screen.press("v{down}p").contains("doesn't give those hours back") == is_warned
+  _ = screen.press("y")
+  expect screen.letter().has("Balance then:  14 h, as projected on Wed 6 Jan 2027")
+}
+
+test "p refuses dates that cost nothing, or are off the calendar" {
+  expect refused_postponement(with_waiting([days("2027-02-08", "2027-02-08")]))
+    .contains("You aren't due to work then")
+  expect refused_postponement(Account {
+    ..account_with(0, 40),
+    as_of: day("9999-12-01"),
+    waiting: [days("9999-12-24", "9999-12-25")],
+  }).contains("The calendar has only the years 0 to 9999.")
+}
+
+test "p refuses dates that overlap other leave" {
+  expect refused_postponement(with_waiting([days("2027-01-15", "2027-01-15")]))
+    .contains("It overlaps your approved vacation, Thu 21 Jan to Fri 22 Jan 2027.")
+
+  // Only the chosen entry gives up its hours.
+  long = days("2027-02-12", "2027-02-19")
+  expect refused_postponement(Account { ..account_with(0, 100), waiting: [long, long] })
+    .contains("It overlaps your waiting request, Fri 12 Feb to Fri 19 Feb 2027.")
+}
+
+// Carryover pays for the old dates, and has expired by the new ones.
+test "p refuses dates that aren't covered, or that would leave a vacation uncovered" {
+  request = days("2027-03-29", "2027-03-31")
+  uncovers = refused_postponement(with_waiting([request]))
+  expect uncovers.contains("It can't be postponed to Mon 5 Apr to Wed 7 Apr 2027.")
+  expect uncovers.contains("Your approved vacation, Mon 24 May to Wed 2 Jun 2027, needs the hours.")
+  expect uncovers.contains("It would run out on Thu 27 May 2027. Your plans would be 12 h short.")
+  expect refused_postponement(Account { ..account_with(100, 0), waiting: [request] })
+    .contains("You'd run out of leave on Tue 6 Apr 2027.")
+}
+
+test "p refuses if a vacation needs the room that the old dates make under the cap" {
+  account = Account { ..at_the_cap(), waiting: [days("2027-01-25", "2027-01-28")] }
+  screen = refused_postponement(account)
+  expect screen.contains("vacation, Mon 5 Apr to Wed 7 Apr 2027, wouldn't be covered.")
+  expect screen.contains("It would run out on Wed 7 Apr 2027, even if you removed this request.")
+  expect not screen.contains("short") and not screen.contains("No holidays")
+}
+
+test "p warns if the new dates are in a year with no holidays" {
+  account = Account { ..account_with(0, 0), waiting: [days("2027-12-27", "2027-12-30")] }
+  expect refused_postponement(Account { ..account, as_of: day("2027-12-01") })
+    .contains("No holidays on file for 2028.")
+
+  var screen = Screen.new(account)
+  expect screen.press("vp").contains("No holidays on file for 2028.")
+}
+
+test "if a postponement isn't saved, the question stays open, and she can try again" {
+  var screen = Screen.new(with_february_waiting())
+  (form, list) = (screen.press(march), screen.press("v{down}"))
+  Store.save.answer_next(:failed("the disk is full"))
+  question = screen.press("py")
+  expect question.contains("Postpone this") and question.contains("saved: the disk is full.")
+  expect not screen.session.has_quit()
+  if each(true, false) {
+    expect screen.press("n") == list and screen.press(escape) == form
+  } else {
+    _ = screen.press("y")
+    expect screen.letter().has("First day:     Tue 23 Feb 2027, whole day")
+  }
+}

@@ -48,6 +48,11 @@ fn run_on_screen(edit app: App) -> ui.Ending {
 
 fn local_date() -> time.Date { zone.local(system.time_zone()).to_local(Clock.now()).date }
 
+fn print_request(letter: [Text]) {
+  for line in letter { Console.print(line) }
+  Console.print("\nThis request is saved in your file as waiting.")
+}
+
 fn main() -> u8 {
   options = cli.read<Options>("timeoff") catch e { return cli.report(e) }
   path = options.file.path()
@@ -65,9 +70,10 @@ fn main() -> u8 {
     return io.report(1, "timeoff: can't use the terminal: {e}")
   }
 
-  if app.form.stage is :submitted {
-    for line in wording.letter(app.form.quote) { Console.print(line) }
-    Console.print("\nThis request is saved in your file as waiting.")
+  match app.form.stage {
+    :submitted => print_request(wording.letter(app.form.quote))
+    :postponed(replaced, replacement) => print_request(wording.letter(replacement, replaced))
+    :choosing | :reviewing | :listing(_) => {}
   }
 
   match ending {

@@ -98,7 +98,12 @@ fn later_week(account: Account, request: Leave, today: Day) -> Leave? {
 
 // Returns the first year whose holidays could change some part of the answer, if her file has none.
 pub fn Quote.year_without_holidays(self) -> Int? {
-  var spans: List<(Day, Day)> = [(@request.first, @last_day_considered())]
+  @year_without_holidays_through(@last_day_considered())
+}
+
+// The same, for an answer that rests only on her planned leave and the request's days up to `last`.
+pub fn Quote.year_without_holidays_through(self, last: Day) -> Int? {
+  var spans: List<(Day, Day)> = [(@request.first, last)]
   for vacation in @account.vacations() {
     if vacation.last >= @account.as_of {
       spans.push((max(vacation.first, @account.as_of), vacation.last))

@@ -51,6 +51,7 @@ fn dates_and_half_days(leave: Leave) -> Text {
 pub fn question(asked: Question) -> List<Text> {
   request = match (asked.change, asked.row.status) {
     (:approve(_), _) => "Was this waiting request approved?"
+    (:postpone(_, _), _) => "Postpone this waiting request by a week?"
     (_, :waiting) => "Remove this waiting request?"
     (_, :approved) => "Cancel this approved vacation?"
   }
@@ -64,7 +65,46 @@ pub fn question(asked: Question) -> List<Text> {
     ])
   }
 
+  if asked.replacement is some(quote) { lines.append(new_dates(quote, asked.row.leave)) }
   lines
+}
+
+fn new_dates(quote: Quote, replaced: Leave) -> List<Text> {
+  var lines: List<Text> = [
+    "",
+    "The new dates take {price(quote)}:",
+    dates_and_half_days(quote.request),
+  ]
+  if quote.year_without_holidays() is some(year) { lines.push("{no_holidays(year)}.") }
+  if replaced.first < quote.account.as_of {
+    lines.append([
+      "",
+      "Its old days before your balance's date are taken as paid for.",
+      "Postponing doesn't give those hours back.",
+    ])
+  }
+
+  lines
+}
+
+// No later week is offered, so the holidays of later weeks don't matter.
+pub fn not_postponed(quote: Quote, reason: Refusal) -> Text {
+  var lines: List<Text> = ["It can't be postponed to {dates(quote.request)}."]
+  if reason is :already_short(vacation, day) {
+    // That vacation may be covered now, if the old dates make room under the cap.
+    lines.append([
+      "Your {named(quote.account, vacation)}, wouldn't be covered.",
+      "It would run out on {date(day)}, even if you removed this request.",
+    ])
+  } else {
+    lines.append(explanation(quote.account, reason, quote.forecast.short()))
+  }
+
+  if quote.year_without_holidays_through(quote.request.last) is some(year) {
+    lines.push("{no_holidays(year)}.")
+  }
+
+  lines.join("\n")
 }
 
 // Returns the sentences that tell her whether she can go, and what to do if she can't.
@@ -157,7 +197,7 @@ pub fn holidays(quote: Quote) -> Text {
 }
 
 // The request that she sends to whoever approves her leave.
-pub fn letter(quote: Quote) -> List<Text> {
+pub fn letter(quote: Quote, replaced: Leave? = none) -> List<Text> {
   proved require is_acceptable(quote.account, quote.request, quote.today)
 
   request = quote.request
@@ -172,6 +212,8 @@ pub fn letter(quote: Quote) -> List<Text> {
     "Back at work:  {back_at}",
     "Balance then:  {in_hours(back.hours)}, as projected on {date(quote.today)}",
   ]
+
+  if replaced is some(earlier) { lines.insert(1, "Replaces:      {dates(earlier)}") }
 
   // The line for holidays may have named the year already.
   if quote.year_without_holidays() is some(year) and year != request_year_without_holidays(quote) {
