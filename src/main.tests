@@ -114,6 +114,23 @@ test "whichever step of a save fails, the request is printed just if it's in the
   }
 }
 
+test "whichever step of a save fails, a postponement is printed just if it's in the file" {
+  run_as_written()
+  before = account_file.edited(account_json, :submit(days("2027-02-16", "2027-02-18")))
+  Fs.files["maya.json"] = copy before.bytes
+  Stdin.after(1s, "vpy\r\r")  // The Enters mustn't reach the form.
+  Stdin.after(1m, "q")
+  step = each(0..20)
+  Fs.failing_changes = [step]
+  expect main() == 0 and Fs.changes_tried < 20
+  if was_printed() {
+    expect Fs.files["maya.json"] == before.replace("02-16", "02-23").replace("02-18", "02-25").bytes
+  } else {
+    expect Fs.files["maya.json"] == before.bytes and not Stdout.out.contains("Time off request")
+    expect Stdout.out.contains("Your file couldn't be saved")
+  }
+}
+
 // The clock says 09:00 UTC on 1 March 2027.
 test "without --today, it goes by the date where she is" with Clock = FakeClock.new() {
   run_as_written()
