@@ -7,10 +7,13 @@ import ./balance { Balance, Policy }
 import ./bookings { Booking }
 import ./decision { Refusal }
 import ./forecast { Forecast, Month }
+import ./form { Form }
+import ./helpers { FakeStore }
 import ./hours { Hours }
 import ./leave { Day, Leave, Status, last_calendar_day }
 import ./quote { Quote }
 import ./schedule { Schedule, Workday }
+import ./store { Store }
 
 type Grant { hours: Hours, expires: Date }
 
@@ -400,4 +403,34 @@ test "the later week is the first that the model grants" {
 
   expect decision.weeks_to_wait(account, request, account.as_of).map(weeks => Int(weeks))
     == expected
+}
+
+test "a request is postponed just if the model grants its new dates" with Store = FakeStore {} {
+  for seed in u64(0)..400 {
+    (others, moved) = random_plans(if seed % 2 == 0 { :loose } else { :tight }, seed)
+    request = Leave { ..moved, first: moved.first - 7, last: moved.last - 7 }
+    at = Int(seed / 2) % (others.waiting.size + 1)
+    var account = copy others
+    account.waiting.insert(at, request)
+
+    today = moved.first + 1 - Int(seed % 11)
+    var form = Form.new(account, today)
+    form.open_list()
+    row = bookings.all(account).find_where(listed => listed.status is :waiting and listed.at == at)
+    form.choose_row(row else panic("it's listed"))
+    form.ask_to_postpone()
+    form.confirm()
+
+    is_refused = reason_to_refuse(others, moved, today) is not none
+    expect (form.stage is :listing(_)) == is_refused and form.notice.is_empty() != is_refused
+    :postponed(replaced, replacement) = form.stage else continue
+    expect replaced == request and replacement.request == moved
+    expect Store.changes.last() == :postpone(at, moved)
+
+    outcome = live_through(others, moved)
+    expect replacement.price == outcome.requested and replacement.comeback?.hours == outcome.back_to
+    expect replacement.forecast.carryover_used == outcome.from_carryover
+  }
+
+  expect 50 <= Store.changes.size <= 350  // So both answers are often tried.
 }

@@ -64,6 +64,7 @@ test "after a power cut the file is the old one or the new, and the new if it wa
 test "whatever keys she presses, the file only changes when she confirms" {
   steps = [
     "v", "v", "a", "x", "x", "y", "y", "n", "\x1b", "\x1b", "\r", "\r", "w", "\x1b[B", "\x1b[A",
+    "p", "p",
   ]
   var rng = random.new(u64(each(0..20)))
   var file = open_file(), form = Form.new(account_file.parse(account_json), day("2027-01-06"))
@@ -83,7 +84,13 @@ test "whatever keys she presses, the file only changes when she confirms" {
     after = io.read("maya.json")
     expect (after != before) == confirms
     if session.has_quit() {
-      expect account_file.parse(after).waiting.last() == form.quote.request
+      waiting = account_file.parse(after).waiting
+      if form.stage is :postponed(replaced, replacement) {
+        expect waiting.has(replacement.request) and not waiting.has(replaced)
+      } else {
+        expect waiting.last() == form.quote.request
+      }
+
       file = OpenFile { path: "maya.json", contents: after }
       form = Form.new(account_file.parse(after), day("2027-01-06"))
       (session, screen) = (ui.Session.new((80, 24)), "")

@@ -74,6 +74,35 @@ def request(years, first, far, back):
         assert [entry["first"] for entry in read_account()["waiting"]] == [far.decode()]
 
 
+def postpone(moved):
+    """Postpones the one day that's waiting, which is the last in her list."""
+    expected = read_account()
+    expected["waiting"][0].update(first=moved, last=moved)
+    with open_form() as (keyboard, program):
+        press(keyboard, b"", b"Time off for Maya")
+        press(keyboard, b"v\x1b[Fp\x0c", b"Postpone this waiting request")
+        assert b"Replaces:" in press(keyboard, b"y", b"saved in your file")
+        assert program.wait(60) == 0
+        assert read_account() == expected
+
+
+def set_waiting(first, last):
+    account = read_account()
+    with open("account.json", "w") as file:
+        json.dump({**account, "waiting": [{"first": first, "last": last}]}, file)
+
+
+def postpone_to_the_end_of_the_calendar():
+    write_account(years=1)
+    set_waiting("9999-12-24", "9999-12-24")
+    postpone("9999-12-31")
+
+    set_waiting("2030-06-04", "9999-12-24")
+    with open_form() as (keyboard, _):
+        press(keyboard, b"", b"Time off for Maya")
+        press(keyboard, b"v\x1b[Fp\x0c", b"It can't be postponed")
+
+
 def approve_and_cancel():
     """Approves the request that's waiting, and then cancels the first vacation that's to come."""
     expected = read_account()
@@ -108,8 +137,10 @@ def submit_from_a_pipe():
 
 
 request(years=50, first=b"2070-06-03", far=b"2080-06-04", back=b"Wed 5 Jun 2080, in the morning")
+postpone("2080-06-11")
 approve_and_cancel()
 request(years=1, first=b"2030-06-04", far=b"9999-12-31", back=b"Not before the calendar ends")
 approve_and_cancel()
+postpone_to_the_end_of_the_calendar()
 print_to_a_pipe()
 submit_from_a_pipe()
