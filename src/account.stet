@@ -112,6 +112,30 @@ pub proof fn balance_stays_under_cap(account: Account, request: Leave?, day: Day
   if day > account.as_of { balance_stays_under_cap(account, request, day - 1) }
 }
 
+// Days before her balance's date are taken as paid for: with any other waiting requests that have
+// the same half days from then on, every balance is the same.
+pub proof fn earlier_waiting_days_are_paid_for(
+  account: Account,
+  other: Account,
+  request: Leave?,
+  day: Day,
+) {
+  require identical(other, Account { ..account, waiting: other.waiting })
+  require every later in account.as_of..=last_calendar_day {
+    every half: Half {
+      (any sent in account.waiting { sent.includes(later, half) })
+        == any sent in other.waiting { sent.includes(later, half) }
+    }
+  }
+
+  claim balance_on(other, request, day) == balance_on(account, request, day)
+  decreases max(day - account.as_of, 0)
+
+  if day > account.as_of {
+    earlier_waiting_days_are_paid_for(account, other, request, day - 1)
+  }
+}
+
 // A point that a projection has reached, from which it can go on.
 pub data Morning { day: Day, balance: Balance }
 

@@ -28,6 +28,11 @@ test "a vacation is only charged from the date of the balance" {
   expect projected(account, "2027-01-20").total() == 38
 }
 
+test "a waiting request's days before the date of the balance are taken as paid for" {
+  account = Account { ..account_with(0, 50), waiting: [days("2026-12-21", "2027-01-04")] }
+  expect projected(account, "2027-01-20").total() == 38
+}
+
 test "hours that are earned during a leave pay for its later days, but not its earlier ones" {
   request = days("2027-06-30", "2027-07-01")
   var account = Account { ..account_with(0, 8), as_of: day("2027-06-10") }

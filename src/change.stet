@@ -1,7 +1,7 @@
 // The changes that she can make to her approved and waiting leave.
-import ./account { Account, balance_on, is_short_on, planned }
+import ./account { Account, balance_on, is_covered, is_short_on, planned }
 import ./decision { is_acceptable }
-import ./leave { Day, Leave, Status }
+import ./leave { Day, Half, Leave, Status }
 
 // `at` is a position in one of her two lists, since the same dates can be there more than once.
 pub type Change =
@@ -91,4 +91,43 @@ pub proof fn approval_keeps_decisions(
   } by {
     approval_keeps_balances(before, at, after, request, day)
   }
+}
+
+// A postponed request is paid for as a new one would be in `rest`, which hasn't got its old dates.
+pub proof fn old_dates_hold_no_hours(
+  before: Account,
+  at: Size,
+  moved: Leave,
+  after: Account,
+  rest: Account,
+  day: Day,
+) {
+  require is_made(:postpone(at, moved), before, after), is_made(:remove(:waiting, at), before, rest)
+  claim after.hours_off(none, day) == rest.hours_off(moved, day)
+  claim balance_on(after, none, day) == balance_on(rest, moved, day)
+  decreases max(day - before.as_of, 0)
+
+  if day > before.as_of {
+    old_dates_hold_no_hours(before, at, moved, after, rest, day - 1)
+  }
+}
+
+// The harms that must never happen: once the new dates are accepted and saved, some day takes more
+// or less than they and her other leave cost, or she doesn't have the hours for it.
+pub proof fn postponed_leave_is_paid_once(
+  before: Account,
+  at: Size,
+  moved: Leave,
+  after: Account,
+  rest: Account,
+  today: Day,
+  day: Day,
+) {
+  require is_made(:postpone(at, moved), before, after), is_made(:remove(:waiting, at), before, rest)
+  require is_acceptable(rest, moved, today), day >= before.as_of
+  claim after.hours_off(none, day)
+    == rest.hours_off(none, day) + after.schedule.price_on(moved, day)
+  claim not is_short_on(after, none, day)
+
+  old_dates_hold_no_hours(before, at, moved, after, rest, day)
 }

@@ -29,15 +29,25 @@ pub data Question {
 }
 
 // The change is to the row that the question names, and never cancels a vacation that has begun.
+// New dates are a request that's accepted, along with all her other leave.
 spec fn is_fair(question: Question, account: Account, today: Day) -> Bool {
   row = question.row
-  is_true_booking(account, row) and match question.change {
-    :submit(_) => false
-    :approve(at) | :postpone(at, _) => row.status is :waiting and at == row.at
-    :remove(status, at) => status == row.status
-      and at == row.at
-      and (status is :waiting or row.leave.first >= max(today, account.as_of))
-  }
+  is_true_booking(account, row)
+    and (question.replacement is none or question.change is :postpone(_, _))
+    and match question.change {
+      :submit(_) => false
+      :approve(at) => row.status is :waiting and at == row.at
+      :postpone(at, moved) => row.status is :waiting
+        and at == row.at
+        and question.replacement is some(replacement)
+        and is_made(:remove(:waiting, at), account, replacement.account)
+        and replacement.today == today
+        and replacement.request == moved
+        and replacement.refusal is none
+      :remove(status, at) => status == row.status
+        and at == row.at
+        and (status is :waiting or row.leave.first >= max(today, account.as_of))
+    }
 }
 
 const date_digits = 8
@@ -52,6 +62,7 @@ pub type Form {
 }
   // Whatever keys she presses, only a request that wasn't refused is reviewed or submitted.
   claim if @stage is :reviewing | :submitted { @quote.refusal is none }
+  claim if @stage is :postponed(_, replacement) { replacement.refusal is none }
 
   // Her list, and any question about it, are those of her account as it is now.
   claim if @stage is :listing(listing) {
@@ -64,6 +75,9 @@ pub type Form {
 
   // Nothing else leads to a printed request.
   claim every method except [submit] { @stage is not :submitted or (old @stage) is :submitted }
+  claim every method except [confirm] {
+    @stage is not :postponed(_, _) or identical(@stage, old @stage)
+  }
 
   // No key changes today's date. A request is only submitted from its review, which ends if the
   // dates change.
@@ -296,14 +310,26 @@ pub fn Form.confirm(edit self) {
       and is_made(change, old @quote.account, after)
   }
 
-  // The form goes by what was saved. If nothing was, it stays as it is.
-  claim every Store.save(_, after) returned answer {
+  // The form goes by what was saved, or closes to print it. If nothing was, it stays as it is.
+  claim every Store.save(change, after) returned answer {
     if answer is :saved {
-      identical(@quote.account, after) or @stage is :postponed(_, _)
+      if change is :postpone(_, _) {
+        @stage is :postponed(_, _)
+      } else {
+        identical(@quote.account, after)
+      }
     }
   }
 
   claim Store.save returned :saved or (identical(@quote, old @quote) and @stage == old @stage)
+
+  // What's printed is the postponement that she was asked about.
+  claim if @stage is :postponed(replaced, replacement) and (old @stage) is :listing(listing) {
+    listing.question is some(asked)
+      and replaced == asked.row.leave
+      and asked.replacement is some(offered)
+      and identical(replacement, offered)
+  }
 
   :listing(Listing { chosen: was_chosen, question: some(question), .. }) = copy @stage else return
   account = @save(question.change) else return
