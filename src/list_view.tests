@@ -1,7 +1,9 @@
 // These tests open her list from the form, in a Session that runs the view with no terminal.
 import ./account { Account }
+import ./balance { Balance }
 import ./change { Change }
 import ./helpers { FakeStore, account_with, day, days, example_account, with_february_waiting }
+import ./hours { Amount }
 import ./leave { Leave }
 import ./store { Store }
 import ./view
@@ -313,6 +315,47 @@ test "a request can be postponed to her balance's date, with a warning, and no e
   expect screen.press("v{down}p").contains("doesn't give those hours back") == is_warned
   _ = screen.press("y")
   expect screen.letter().has("Balance then:  14 h, as projected on Wed 6 Jan 2027")
+}
+
+// The example account with this balance, no carryover, nothing approved and one waiting request.
+fn with_balance(hours: Amount, as_of: Str, request: Leave) -> Account {
+  Account {
+    ..with_waiting([request]),
+    as_of: day(as_of),
+    opening: Balance { current: hours },
+    approved: [],
+  }
+}
+
+test "p refuses a request that her balance has paid for, whether or not she could pay again" {
+  hours: Amount = each(16, 60)
+  account = with_balance(hours, "2027-02-19", days("2027-02-16", "2027-02-18"))
+  screen = refused_postponement(account, each("2027-02-19", "2027-02-24"))
+  expect screen.contains("It can't be postponed, because 24 h are before your balance's date.")
+  expect screen.contains("They're taken as paid for.")
+  expect screen.contains("If you didn't go, check your balance, remove the request and ask again.")
+  expect not screen.contains("short") and not screen.contains("earliest day")
+}
+
+test "hours that are paid for are the reason even if the new dates are off the calendar" {
+  expect refused_postponement(with_balance(40, "9999-12-24", days("9999-12-23", "9999-12-27")))
+    .contains("because 8 h are before your balance's date.")
+}
+
+test "a holiday before her balance's date doesn't stop p, and gets no warning" {
+  account = with_balance(40, "2027-02-16", days("2027-02-15", "2027-02-17"))
+  var screen = Screen.new(account, "2027-02-16")
+  question = screen.press("vp")
+  expect question.contains("Postpone this") and not question.contains("paid for")
+  _ = screen.press("y")
+  expect screen.letter()[2..] == [
+    "First day:     Mon 22 Feb 2027, whole day",
+    "Last day:      Wed 24 Feb 2027, whole day",
+    "Leave used:    24 h",
+    "Holidays:      None",
+    "Back at work:  Thu 25 Feb 2027, in the morning",
+    "Balance then:  16 h, as projected on Tue 16 Feb 2027",
+  ]
 }
 
 test "p refuses dates that cost nothing, or are off the calendar" {
