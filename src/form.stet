@@ -28,8 +28,13 @@ pub data Question {
   replacement: Quote? = none,  // the request that's printed if she postpones the row
 }
 
+// Her balance has paid for the working hours before its date, and no change gives those back.
+spec fn is_partly_paid_for(account: Account, leave: Leave) -> Bool {
+  any day in leave.first..account.as_of { account.schedule.price_on(leave, day) > 0 }
+}
+
 // The change is to the row that the question names, and never cancels a vacation that has begun.
-// New dates are a request that's accepted, along with all her other leave.
+// New dates are a request that's accepted, along with all her other leave, and isn't paid for yet.
 spec fn is_fair(question: Question, account: Account, today: Day) -> Bool {
   row = question.row
   is_true_booking(account, row)
@@ -39,6 +44,7 @@ spec fn is_fair(question: Question, account: Account, today: Day) -> Bool {
       :approve(at) => row.status is :waiting and at == row.at
       :postpone(at, moved) => row.status is :waiting
         and at == row.at
+        and not is_partly_paid_for(account, row.leave)
         and question.replacement is some(replacement)
         and is_made(:remove(:waiting, at), account, replacement.account)
         and replacement.today == today
@@ -308,6 +314,13 @@ pub fn Form.confirm(edit self) {
     (old @stage) is :listing(listing)
       and listing.question?.change == change
       and is_made(change, old @quote.account, after)
+  }
+
+  // The harm that must never happen: she's charged for new dates when she has paid for the old.
+  claim before Store.save(change, _) {
+    if change is :postpone(at, _) {
+      not is_partly_paid_for(old @quote.account, (old @quote.account).waiting[at])
+    }
   }
 
   // The form goes by what was saved, or closes to print it. If nothing was, it stays as it is.

@@ -405,6 +405,14 @@ test "the later week is the first that the model grants" {
     == expected
 }
 
+fn with_waiting_chosen(account: Account, today: Day, at: Int) -> Form {
+  var form = Form.new(account, today)
+  form.open_list()
+  row = bookings.all(account).find_where(listed => listed.status is :waiting and listed.at == at)
+  form.choose_row(row else panic("it's listed"))
+  form
+}
+
 test "a request is postponed just if the model grants its new dates" with Store = FakeStore {} {
   for seed in u64(0)..400 {
     (others, moved) = random_plans(if seed % 2 == 0 { :loose } else { :tight }, seed)
@@ -414,10 +422,7 @@ test "a request is postponed just if the model grants its new dates" with Store 
     account.waiting.insert(at, request)
 
     today = moved.first + 1 - Int(seed % 11)
-    var form = Form.new(account, today)
-    form.open_list()
-    row = bookings.all(account).find_where(listed => listed.status is :waiting and listed.at == at)
-    form.choose_row(row else panic("it's listed"))
+    var form = with_waiting_chosen(account, today, at)
     form.ask_to_postpone()
     form.confirm()
 
@@ -433,4 +438,26 @@ test "a request is postponed just if the model grants its new dates" with Store 
   }
 
   expect 50 <= Store.changes.size <= 350  // So both answers are often tried.
+}
+
+// The harm that must never happen: she brings her balance up to date, postpones, and is left with
+// less than if she had asked for the new dates in the first place.
+test "a postponed request is paid for once, whatever her balance's date" with Store = FakeStore {} {
+  for seed in u64(0)..400 {
+    (others, moved) = random_plans(:loose, seed)
+    request = Leave { ..moved, first: moved.first - 7, last: moved.last - 7 }
+    if request.first < others.as_of { continue }
+
+    asked = Account { ..others, waiting: others.waiting + [request] }
+    updated = asked.project(none, asked.first_morning(), request.first + Int(seed % 8))
+    account = Account { ..asked, as_of: updated.day, opening: updated.balance }
+    var form = with_waiting_chosen(account, updated.day, others.waiting.size)
+    form.ask_to_postpone()
+    form.confirm()
+    if form.stage is :postponed(_, replacement) {
+      expect replacement.comeback?.hours == live_through(others, moved).back_to
+    }
+  }
+
+  expect Store.changes.size >= 20  // Refusing them all mustn't pass.
 }
