@@ -1,8 +1,7 @@
 # Notes
 
 ## Open questions about the spec
-- Should `p` postpone a request to dates that the form would refuse for an overlap or a shortage? The ticket doesn't list those among its refusals, but `p` gives her a request to send, so rules 1, 2 and 10 apply. For now it says why, and does nothing.
-- Should `p` refuse a request that starts before the balance's `as_of`, if its new first day doesn't? The ticket only limits the new first day, so for now it's allowed, and the new dates are charged in full. Its old days before `as_of` aren't given back (rules 13 and 14), and the question warns her of that. If her balance really had paid for them, she has to correct it herself, or she pays twice (rule 15).
+None.
 
 ## Rules that must always hold
 1. I'm never given a request that I won't have the hours for, and I'm not refused one that I will.
@@ -19,7 +18,7 @@
 12. My file is always whole, and opens again. It changes only by what I've confirmed, and every printed request is in it.
 13. A waiting request's days before my balance's date are taken as paid for.
 14. Postponing changes the dates of that one request, and nothing else in my file.
-15. A postponed request is paid for once, at its new dates. Its old dates hold no hours.
+15. A postponed request is paid for once, at its new dates, whatever my balance's date. Its old dates hold no hours.
 
 ## Other rules
 - A waiting request counts exactly as an approved vacation does, even after its dates have passed. Below, "a vacation" and "planned leave" mean either kind. A half day that's in both lists is charged once, as approved.
@@ -48,6 +47,6 @@
 - A row's price is that of all its scheduled hours, even those that another row shares or that are before `as_of`. It's marked as short if any of its half days isn't fully paid for, without the dates on the form. A day's morning is paid for first.
 - Any waiting request can be approved, which moves it to the end of `approved`, or removed. An approved vacation can be cancelled unless its first day is before today or `as_of`.
 - If removing leave would leave other leave short that's covered now, the question names the first such row. She can still go ahead.
-- Postponing moves a waiting request seven days later, with its half days, and keeps its place in `waiting`. The new dates are decided, priced and printed as a new request would be if that one entry were gone. A refusal gets no later week, and a request can't be moved off the calendar.
+- Postponing moves a waiting request seven days later, with its half days, and keeps its place in `waiting`. The new dates are decided, priced and printed as a new request would be if that one entry were gone. A refusal gets no later week, and a request can't be moved off the calendar. Working hours before `as_of` come before any other reason for refusing a waiting request.
 - A change is saved at once, and keeps every other value in the file, and their order. If the file can't be saved, or differs by any byte from what the form last read or saved, nothing changes and nothing is printed. The review or the question stays open and says why.
 - If the disk fails after the new file has taken the old one's place, the change counts as saved, since it's in the file.

@@ -289,6 +289,12 @@ pub fn Form.ask_to_postpone(edit self) {
     return
   }
 
+  paid_for = @quote.account.schedule.price_until(row.leave, @quote.account.as_of)
+  if paid_for > 0 {
+    @notice = wording.paid_for_already(paid_for)
+    return
+  }
+
   moved = row.leave.weeks_later(1) else return @refuse_end_of_calendar()
   without_row = Change.remove(:waiting, row.at).made_to(@quote.account)
   replacement = Quote.new(without_row, @quote.today, moved)

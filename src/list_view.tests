@@ -306,13 +306,29 @@ test "a request can be postponed to today, and no earlier" {
   ]
 }
 
-test "a request can be postponed to her balance's date, with a warning, and no earlier" {
-  expect refused_postponement(Account { ..with_february_waiting(), as_of: day("2027-02-24") })
+test "a request that cost nothing can be postponed to her balance's date, and no earlier" {
+  var account = with_february_waiting()
+  for closed in day("2027-02-16")..=day("2027-02-18") {
+    account.schedule.holidays[closed] = "Closed"
+  }
+
+  expect refused_postponement(Account { ..account, as_of: day("2027-02-24") })
     .contains("The earliest day that you can ask for is Wed 24 Feb 2027.")
 
-  (as_of, is_warned) = each(("2027-02-16", false), ("2027-02-17", true), ("2027-02-23", true))
-  var screen = Screen.new(Account { ..with_february_waiting(), as_of: day(as_of) })
-  expect screen.press("v{down}p").contains("doesn't give those hours back") == is_warned
+  as_of = day(each("2027-02-16", "2027-02-17", "2027-02-23"))
+  var screen = Screen.new(Account { ..account, as_of })
+  expect not screen.press("v{down}p").contains("paid for")
+  _ = screen.press("y")
+  expect screen.letter().has("Balance then:  14 h, as projected on Wed 6 Jan 2027")
+}
+
+test "a request can be postponed if it starts on her balance's date, and no earlier" {
+  (as_of, hours) = each(("2027-02-17", 8), ("2027-02-23", 24), ("2027-02-24", 24))
+  expect refused_postponement(Account { ..with_february_waiting(), as_of: day(as_of) })
+    .contains("because {hours} h are before your balance's date.")
+
+  var screen = Screen.new(Account { ..with_february_waiting(), as_of: day("2027-02-16") })
+  expect not screen.press("v{down}p").contains("paid for")
   _ = screen.press("y")
   expect screen.letter().has("Balance then:  14 h, as projected on Wed 6 Jan 2027")
 }

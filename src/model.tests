@@ -146,6 +146,19 @@ fn draw(edit grants: List<Grant>, hours: Hours) -> Hours {
   owed
 }
 
+// Returns the working hours that the leave takes before the day `end`.
+fn hours_before(account: Account, leave: Leave, end: Int) -> Hours {
+  if end <= leave.first { return 0 }
+
+  part = if end > leave.last {
+    leave
+  } else {
+    Leave { ..leave, last: end - 1, ends_at_midday: false }
+  }
+
+  live_through(Account { ..account, as_of: leave.first, opening: Balance {} }, part).requested
+}
+
 fn is_granted(account: Account, request: Leave) -> Bool {
   outcome = live_through(account, request)
   outcome.short == 0 and outcome.requested > 0 and not outcome.is_booked_twice
@@ -426,7 +439,10 @@ test "a request is postponed just if the model grants its new dates" with Store 
     form.ask_to_postpone()
     form.confirm()
 
-    is_refused = reason_to_refuse(others, moved, today) is not none
+    is_paid_for = hours_before(account, request, account.as_of) > 0
+    expect form.notice.contains("taken as paid for") == is_paid_for
+
+    is_refused = is_paid_for or reason_to_refuse(others, moved, today) is not none
     expect (form.stage is :listing(_)) == is_refused and form.notice.is_empty() != is_refused
     :postponed(replaced, replacement) = form.stage else continue
     expect replaced == request and replacement.request == moved

@@ -65,8 +65,17 @@ pub fn Schedule.price(self, leave: Leave) -> Hours {
   claim result.units == price_before(self, leave, leave.last + 1)
   claim (result > 0) == takes_hours(self, leave)
 
+  @price_until(leave, leave.last + 1)
+}
+
+// Returns the price of the leave's days before `end`, which can be outside it.
+pub fn Schedule.price_until(self, leave: Leave, end: Int) -> Hours {
+  claim result.units == price_before(self, leave, min(end, leave.last + 1))
+  claim (result > 0)
+    == any day in leave.first..min(end, leave.last + 1) { @price_on(leave, day) > 0 }
+
   var total: Hours = 0
-  for day in leave.first..leave.last + 1 { total += @price_on(leave, day) }
+  for day in leave.first..min(end, leave.last + 1) { total += @price_on(leave, day) }
 
   total
 }

@@ -65,26 +65,26 @@ pub fn question(asked: Question) -> List<Text> {
     ])
   }
 
-  if asked.replacement is some(quote) { lines.append(new_dates(quote, asked.row.leave)) }
+  if asked.replacement is some(quote) { lines.append(new_dates(quote)) }
   lines
 }
 
-fn new_dates(quote: Quote, replaced: Leave) -> List<Text> {
+fn new_dates(quote: Quote) -> List<Text> {
   var lines: List<Text> = [
     "",
     "The new dates take {price(quote)}:",
     dates_and_half_days(quote.request),
   ]
   if quote.year_without_holidays() is some(year) { lines.push("{no_holidays(year)}.") }
-  if replaced.first < quote.account.as_of {
-    lines.append([
-      "",
-      "Its old days before your balance's date are taken as paid for.",
-      "Postponing doesn't give those hours back.",
-    ])
-  }
-
   lines
+}
+
+pub fn paid_for_already(hours: Hours) -> Text {
+  """
+    It can't be postponed, because {in_hours(hours)} are before your balance's date.
+    They're taken as paid for.
+    If you didn't go, check your balance, remove the request and ask again.
+    """
 }
 
 // No later week is offered, so the holidays of later weeks don't matter.
