@@ -436,3 +436,51 @@ test "if a postponement isn't saved, the question stays open, and she can try ag
     expect screen.letter().has("First day:     Tue 23 Feb 2027, whole day")
   }
 }
+
+test "x says that hours before her balance's date aren't given back" {
+  account = with_balance(16, "2027-02-19", days("2027-02-16", "2027-02-18"))
+  var screen = Screen.new(account, "2027-02-19")
+  question = screen.press("vx")
+  expect question.contains("│  24 h are before your balance's date.")
+  expect question.contains("They're taken as paid for. Removing it doesn't give them back.")
+  expect not question.contains("passed") and not question.contains("short")
+  expect rows(screen.press("y")).is_empty()
+}
+
+test "x doesn't warn of a holiday that has passed" {
+  account = with_balance(40, "2027-02-16", days("2027-02-15", "2027-02-17"))
+  var screen = Screen.new(account, "2027-02-16")
+  question = screen.press("vx")
+  expect question.contains("Remove this waiting request?") and not question.contains("Removing it")
+}
+
+test "x says that hours that have passed are given back, and that a is the key if she went" {
+  var screen = Screen.new(with_february_waiting(), "2027-02-22")
+  question = screen.press("{march}v{up}x")
+  expect question.contains("│  24 h have passed. Removing it gives them back.")
+  expect question.contains("If you went, answer n and press a.")
+  expect not question.contains("paid for")
+
+  _ = screen.press("n")
+  expect screen.press(escape).contains("20 h short") and Store.changes.is_empty()
+  _ = screen.press("v{up}xy")
+  expect screen.press(escape).contains("Covered") and Store.changes == [:remove(:waiting, 0)]
+}
+
+test "today's hours haven't passed" {
+  var begun = Screen.new(with_february_waiting(), "2027-02-17")
+  expect begun.press("vx").contains("│  8 h have passed.")
+
+  var first_day = Screen.new(with_february_waiting(), "2027-02-16")
+  question = first_day.press("vx")
+  expect question.contains("Remove this waiting request?") and not question.contains("Removing it")
+}
+
+test "a request can have hours that are paid for, and others that have passed" {
+  account = with_balance(40, "2027-02-17", days("2027-02-16", "2027-02-19"))
+  var screen = Screen.new(account, "2027-02-19")
+  question = screen.press("vx")
+  expect question.contains("│  8 h are before your balance's date.")
+  expect question.contains("│  Another 16 h have passed. Removing it gives them back.")
+  expect refused_postponement(account, "2027-02-19").contains("because 8 h are before")
+}
