@@ -1,10 +1,11 @@
 // These tests open her list from the form, in a Session that runs the view with no terminal.
+import random
 import ./account { Account }
 import ./balance { Balance }
 import ./change { Change }
 import ./helpers { FakeStore, account_with, day, days, example_account, with_february_waiting }
-import ./hours { Amount }
-import ./leave { Leave }
+import ./hours { Amount, Hours }
+import ./leave { Leave, date_of }
 import ./store { Store }
 import ./view
 
@@ -483,4 +484,51 @@ test "a request can have hours that are paid for, and others that have passed" {
   expect question.contains("│  8 h are before your balance's date.")
   expect question.contains("│  Another 16 h have passed. Removing it gives them back.")
   expect refused_postponement(account, "2027-02-19").contains("because 8 h are before")
+}
+
+// Leave of up to nine days around Presidents' Day, with any half days.
+fn random_february_leave(edit rng: random.Rng) -> Leave {
+  first = day("2027-02-10") + rng.below(8)
+  last = first + rng.below(9)
+  starts_at_midday = rng.below(2) == 0
+  ends_at_midday = rng.below(2) == 0 and not (first == last and starts_at_midday)
+  Leave { first, last, starts_at_midday, ends_at_midday }
+}
+
+// The harm that must never happen: she removes hours that are behind her, and isn't told what
+// becomes of them. Today and her balance's date fall before, in and after the request, in any
+// order.
+test "x accounts for every working hour before today or her balance's date" {
+  var rng = random.new(u64(each(0..200)))
+  request = random_february_leave(edit rng)
+  (as_of, today) = (request.first - 2 + rng.below(12), request.first - 2 + rng.below(12))
+  account = Account { ..account_with(0, 40), as_of, waiting: [request] }
+
+  var paid_for: Hours = 0, passed: Hours = 0
+  for taken in request.first..=request.last {
+    hours = account.schedule.price_on(request, taken)
+    if taken < as_of { paid_for += hours } else if taken < today { passed += hours }
+  }
+
+  var screen = Screen.new(account, "{date_of(today)}")
+  question = screen.press("vx")
+  expect question.contains("doesn't give them back") == (paid_for > 0)
+  expect question.contains(" {wording.in_hours(paid_for)} are before") == (paid_for > 0)
+  expect question.contains("gives them back") == (passed > 0)
+  expect question.contains(" {wording.in_hours(passed)} have passed") == (passed > 0)
+  expect rows(screen.press("y")).is_empty()
+}
+
+test "every warning, a failed save and the keys show together at 80 by 24" {
+  var screen = Screen.new(Account { ..at_the_cap(), as_of: day("2027-01-12") }, "2027-01-14")
+  Store.save.answer_next(:failed("the disk is full"))
+  for question in [screen.press("vx"), screen.press("y")] {
+    expect question.contains("Remove this waiting request?")
+    expect question.contains("8 h are before") and question.contains("doesn't give them back.")
+    expect question.contains("16 h have passed") and question.contains("answer n and press a.")
+    expect question.contains("left short:") and question.contains("│  Mon 5 Apr to Wed 7 Apr 2027")
+    expect question.contains("y yes  n/Esc no")
+  }
+
+  expect screen.press("").contains("the disk is full")
 }
