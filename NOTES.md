@@ -1,7 +1,8 @@
 # Notes
 
 ## Open questions about the spec
-None.
+- Should `p` warn of old hours that have passed, as `x` does? If she took 16 to 18 February and postpones it on the 22nd, those hours are given back. For now, postponing is taken to mean that she didn't go, and there's no warning.
+- Should `x` leave out of the hours that it "gives back" those that she won't see again? Other leave in a hand-edited file may have the same half days, and hours can since have expired or met the cap. For now it gives all the request's working hours from `as_of` until today.
 
 ## Rules that must always hold
 1. I'm never given a request that I won't have the hours for, and I'm not refused one that I will.
@@ -19,6 +20,7 @@ None.
 13. A waiting request's days before my balance's date are taken as paid for.
 14. Postponing changes the dates of that one request, and nothing else in my file.
 15. A postponed request is paid for once, at its new dates, whatever my balance's date. Its old dates hold no hours.
+16. A waiting request with working hours before today or my balance's date is never removed without my being told what becomes of them.
 
 ## Other rules
 - A waiting request counts exactly as an approved vacation does, even after its dates have passed. Below, "a vacation" and "planned leave" mean either kind. A half day that's in both lists is charged once, as approved.

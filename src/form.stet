@@ -3,8 +3,10 @@ import time
 import ./account { Account }
 import ./bookings { Booking, is_true_booking, is_true_list }
 import ./change { Change, is_made }
+import ./hours { Hours }
 import ./leave { Day, Leave, date_of }
 import ./quote { Quote }
+import ./schedule { price_before }
 import ./store { Store }
 import ./wording
 
@@ -25,12 +27,23 @@ pub data Question {
   row: Booking,
   change: Change,
   left_short: Booking? = none,
+  paid_for: Hours = 0,         // the hours before her balance's date, if she removes the row
+  passed: Hours = 0,           // its other hours before today, which removing it gives back
   replacement: Quote? = none,  // the request that's printed if she postpones the row
 }
 
 // Her balance has paid for the working hours before its date, and no change gives those back.
 spec fn is_partly_paid_for(account: Account, leave: Leave) -> Bool {
   any day in leave.first..account.as_of { account.schedule.price_on(leave, day) > 0 }
+}
+
+// Each of the row's working hours before her balance's date or today is counted, just once.
+spec fn has_past_hours(question: Question, account: Account, today: Day) -> Bool {
+  leave = question.row.leave
+  end = leave.last + 1
+  question.paid_for.units == price_before(account.schedule, leave, min(account.as_of, end))
+    and question.paid_for.units + question.passed.units
+      == price_before(account.schedule, leave, min(max(account.as_of, today), end))
 }
 
 // The change is to the row that the question names, and never cancels a vacation that has begun.
@@ -53,6 +66,7 @@ spec fn is_fair(question: Question, account: Account, today: Day) -> Bool {
       :remove(status, at) => status == row.status
         and at == row.at
         and (status is :waiting or row.leave.first >= max(today, account.as_of))
+        and has_past_hours(question, account, today)
     }
 }
 
@@ -275,9 +289,12 @@ pub fn Form.ask_to_remove(edit self) {
   } else if row.status is :approved and row.leave.first < @quote.account.as_of {
     @notice = "This vacation starts before your balance's date, so it can't be cancelled."
   } else {
+    account = @quote.account
     change = Change.remove(row.status, row.at)
-    left_short = bookings.first_left_short(@quote.account, change.made_to(@quote.account))
-    @set_question(Question { row, change, left_short })
+    left_short = bookings.first_left_short(account, change.made_to(account))
+    paid_for = account.schedule.price_until(row.leave, account.as_of)
+    passed = account.schedule.price_until(row.leave, max(account.as_of, @quote.today)) - paid_for
+    @set_question(Question { row, change, left_short, paid_for, passed })
   }
 }
 

@@ -57,6 +57,23 @@ pub fn question(asked: Question) -> List<Text> {
   }
 
   var lines: List<Text> = [request, dates_and_half_days(asked.row.leave)]
+  if asked.paid_for > 0 {
+    lines.append([
+      "",
+      "{in_hours(asked.paid_for)} are before your balance's date.",
+      "They're taken as paid for. Removing it doesn't give them back.",
+    ])
+  }
+
+  if asked.passed > 0 {
+    another = if asked.paid_for > 0 { "Another " } else { "" }
+    lines.append([
+      "",
+      "{another}{in_hours(asked.passed)} have passed. Removing it gives them back.",
+      "If you went, answer n and press a.",
+    ])
+  }
+
   if asked.left_short is some(other) {
     lines.append([
       "",
