@@ -57,6 +57,11 @@ pub fn with_february_waiting() -> Account {
   Account { ..example_account(), waiting: [days("2027-02-16", "2027-02-18")] }
 }
 
+// The example account with just one vacation, which is 6 hours short on 11 January.
+pub fn short_in_january() -> Account {
+  Account { ..example_account(), approved: [days("2027-01-04", "2027-01-11")] }
+}
+
 // The file for `account_with(24, 10)`, with a vacation from midday on 24 May to 28 May.
 pub const account_json = `
   {

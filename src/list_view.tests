@@ -3,7 +3,9 @@ import random
 import ./account { Account }
 import ./balance { Balance }
 import ./change { Change }
-import ./helpers { FakeStore, account_with, day, days, example_account, with_february_waiting }
+import ./helpers {
+  FakeStore, account_with, day, days, example_account, short_in_january, with_february_waiting,
+}
 import ./hours { Amount, Hours }
 import ./leave { Leave, date_of }
 import ./store { Store }
@@ -412,6 +414,15 @@ test "p refuses if a vacation needs the room that the old dates make under the c
   expect screen.contains("vacation, Mon 5 Apr to Wed 7 Apr 2027, wouldn't be covered.")
   expect screen.contains("It would run out on Wed 7 Apr 2027, even if you removed this request.")
   expect not screen.contains("short") and not screen.contains("No holidays")
+}
+
+test "p gives advice for a shortage that has passed" {
+  (today, has_passed) = each(("2027-01-11", false), ("2027-01-12", true), ("2027-06-01", true))
+  account = Account { ..short_in_january(), waiting: [days("2027-10-12", "2027-10-12")] }
+  screen = refused_postponement(account, today)
+  expect screen.contains("run out on Mon 11 Jan 2027") and not screen.contains("2028")
+  expect screen.contains("That day has passed. Put today's balance and date in your file.")
+    == has_passed
 }
 
 test "p warns if the new dates are in a year with no holidays" {

@@ -3,7 +3,9 @@ import random
 import ./account { Account }
 import ./balance { Balance, Policy }
 import ./hours { Hours }
-import ./helpers { FakeStore, account_with, day, days, example_account, with_february_waiting }
+import ./helpers {
+  FakeStore, account_with, day, days, example_account, short_in_january, with_february_waiting,
+}
 import ./leave { Leave, date_of }
 import ./store { Store }
 
@@ -25,9 +27,9 @@ fn render(edit session: ui.Session, edit form: Form) -> Text {
   session.render((edit provider) => with ui.View = edit provider { show(edit form) }).text()
 }
 
-// Returns the text on the screen after these keys are typed on 6 January 2027.
-fn screen_after(keys: [Str], take account: Account = maya()) -> Text {
-  var form = Form.new(account, day("2027-01-06")), session = ui.Session.new((80, 24))
+// Returns the text on the screen after these keys are typed.
+fn screen_after(keys: [Str], take account: Account = maya(), today: Str = "2027-01-06") -> Text {
+  var form = Form.new(account, day(today)), session = ui.Session.new((80, 24))
   for key in keys { session.send_keys(key) }
   render(edit session, edit form)
 }
@@ -110,6 +112,32 @@ test "each other refusal is explained" {
   expect screen_after(["\t", page_down.repeat(3)]).contains("in any of the next 260 weeks")
   expect screen_after([page_down.repeat(9)], account_with(0, 0, [days("2027-03-01", "2027-03-05")]))
     .contains("It runs out on Wed 3 Mar 2027 even without this request.")
+}
+
+const october = "2027-10-12\r2027-10-12\r"
+
+test "a shortage that has passed gets advice, and nothing about later weeks" {
+  screen = screen_after([october], short_in_january(), each("2027-01-12", "2027-06-01"))
+  expect screen.contains("Not covered") and screen.contains("It runs out on Mon 11 Jan 2027")
+  expect screen.contains("That day has passed. Put today's balance and date in your file.")
+  expect not screen.contains("260 weeks") and not screen.contains("on file for")
+}
+
+test "today's balance and date put an end to an old shortage" {
+  account = Account {
+    ..short_in_january(),
+    as_of: day("2027-06-01"),
+    opening: Balance { current: 44 },
+  }
+
+  screen = screen_after([october], account, "2027-06-01")
+  expect screen.contains("Covered") and screen.contains("You'd come back to 76 h")
+}
+
+test "a shortage today hasn't passed" {
+  screen = screen_after([october], short_in_january(), "2027-01-11")
+  expect screen.contains("It runs out on Mon 11 Jan 2027") and not screen.contains("has passed")
+  expect screen.contains("next 260 weeks") and screen.contains("No holidays on file for 2028")
 }
 
 test "a waiting request keeps its hours from a second request" {
