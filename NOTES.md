@@ -29,7 +29,7 @@
 - If two vacations share the day that's short, the one that's named has the first half day to go unpaid. Where several vacations would do, for a shortage or an overlap, it names an approved one before a waiting one, and then the first in her file.
 - The cap counts carryover. It stops earnings, and never takes away hours that she has.
 - A month's hours are earned on the 1st, in time to use that day. Those of 1 January belong to the new year.
-- The search for a later week tries 260 weeks, or five years, and says so if it finds nothing.
+- The search for a later week tries 260 weeks, or five years, and says so if it finds nothing. If the refusal is for a shortage before today, the advice to update her balance takes that sentence's place, and later weeks cause no warning about holidays.
 - Submitting saves the request at the end of `waiting`, and only then prints it for her to send.
 - On 1 January, all that's left of the year's hours becomes carryover, and older carryover is gone. When carryover expires on the eve of a 1st, it makes room under the cap for that day's earnings.
 - An expiry of `02-29` means the end of February in any year.

@@ -1,6 +1,6 @@
 // All that the form says about one request. It's worked out once for each change of dates, and
 // can't be changed afterward, so an answer is never shown beside the wrong dates.
-import ./account { Account, balance_on, is_covered }
+import ./account { Account, balance_on, earlier_days_are_unchanged, is_covered, is_short_on }
 import ./comeback { Comeback, hours_at, is_back_at }
 import ./decision { Refusal, fits_later, has_valid_dates, is_acceptable, is_true_reason }
 import ./figures
@@ -96,6 +96,21 @@ fn later_week(account: Account, request: Leave, today: Day) -> Leave? {
   request.weeks_later(try decision.weeks_to_wait(account, request, today))
 }
 
+// Whether it's refused for a shortage on a day before today. No later week can help with that.
+pub fn Quote.has_past_shortage(self) -> Bool {
+  claim result
+    == (has_valid_dates(@account, @request, @today)
+      and any day in @account.as_of..@today { is_short_on(@account, none, day) })
+
+  prove every day in @account.as_of..@request.first {
+    is_short_on(@account, @request, day) == is_short_on(@account, none, day)
+  } by {
+    earlier_days_are_unchanged(@account, @request, day)
+  }
+
+  @refusal is some(:already_short(_, day)) and day < @today
+}
+
 // Returns the first year whose holidays could change some part of the answer, if her file has none.
 pub fn Quote.year_without_holidays(self) -> Int? {
   @year_without_holidays_through(@last_day_considered())
@@ -117,7 +132,7 @@ pub fn Quote.year_without_holidays_through(self, last: Day) -> Int? {
 fn Quote.last_day_considered(self) -> Day {
   if @comeback is some(back) and back.start is some(start) { return start.day }
   if @later is some(moved) { return moved.last }
-  if @refusal is some(reason) and reason.may_pass_with_time() {
+  if @refusal is some(reason) and reason.may_pass_with_time() and not @has_past_shortage() {
     return min(@request.last + 7 * decision.weeks_searched, last_calendar_day)
   }
 

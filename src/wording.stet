@@ -104,6 +104,9 @@ pub fn paid_for_already(hours: Hours) -> Text {
     """
 }
 
+// Her file can't tell how an old shortage was settled, so only a newer balance ends it.
+const update_balance = "That day has passed. Put today's balance and date in your file."
+
 // No later week is offered, so the holidays of later weeks don't matter.
 pub fn not_postponed(quote: Quote, reason: Refusal) -> Text {
   var lines: List<Text> = ["It can't be postponed to {dates(quote.request)}."]
@@ -117,6 +120,7 @@ pub fn not_postponed(quote: Quote, reason: Refusal) -> Text {
     lines.append(explanation(quote.account, reason, quote.forecast.short()))
   }
 
+  if quote.has_past_shortage() { lines.push(update_balance) }
   if quote.year_without_holidays_through(quote.request.last) is some(year) {
     lines.push("{no_holidays(year)}.")
   }
@@ -130,6 +134,8 @@ pub fn answer(quote: Quote) -> List<Text> {
   var lines = explanation(quote.account, reason, quote.forecast.short())
   if quote.later is some(moved) {
     lines.push("Earliest later week: {dates(moved)}. Press w to take it.")
+  } else if quote.has_past_shortage() {
+    lines.push(update_balance)
   } else if reason.may_pass_with_time() {
     lines.push("The same break isn't covered in any of the next {decision.weeks_searched} weeks.")
   }
