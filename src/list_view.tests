@@ -106,6 +106,21 @@ test "the widest row fits 80 columns, beside a scrollbar" {
     .contains("Mon 27 Dec 2027 to Wed 25 Oct 2028 midday to midday 1564.44 h approved short")
 }
 
+test "the list warns of a year with no holidays" {
+  var account = Account { ..example_account(), approved: [days("2028-01-17", "2028-01-20")] }
+  account.policy.monthly_hours = 1
+  var screen = Screen.new(account)
+  list = screen.press("v")
+  expect rows(list) == [">Mon 17 Jan to Thu 20 Jan 2028 32 h approved short"]
+  expect list.contains("No holidays on file for 2028")
+}
+
+test "the list doesn't warn of days before her balance's date, or of the dates on the form" {
+  var screen = Screen.new(with_waiting([days("2026-12-30", "2026-12-30")]))
+  list = screen.press("{each("", "2028-01-17\r")}v")
+  expect rows(list).size == 3 and not list.contains("on file")
+}
+
 test "x asks first, and only y removes a waiting request" {
   var screen = Screen.new(with_february_waiting())
   list = screen.press("{march}v{down}")

@@ -241,6 +241,20 @@ test "the request names a missing year just once" {
   expect review.contains("Holidays:      None on file for 2028") and not review.contains("Note:")
 }
 
+test "a request that runs into a year with no holidays still gives those that it skips" {
+  keys = "2027-12-23\r2028-01-03\r"
+  screen = screen_after([keys], example_account())
+  expect screen.contains("Cost      48 h") and screen.contains("Holidays  2 are free")
+  expect screen.contains("No holidays on file for 2028")
+
+  review = screen_after([keys, "\r"], example_account())
+  expect review.contains("Holidays:      2 are free")
+  expect review.contains("Note:          No holidays on file for 2028")
+
+  alone = screen_after(["2028-01-17\r2028-01-17\r\r"], example_account())
+  expect alone.contains("Holidays:      None on file for 2028") and not alone.contains("Note:")
+}
+
 // Leave of up to ten days that begins in 2027, 2028 or 2029, and often just before the year's end.
 fn random_leave(edit rng: random.Rng) -> Leave {
   first = day("{2027 + rng.below(3)}-12-31") - rng.below(if rng.below(2) == 0 { 12 } else { 350 })
