@@ -121,6 +121,34 @@ test "the list doesn't warn of days before her balance's date, or of the dates o
   expect rows(list).size == 3 and not list.contains("on file")
 }
 
+test "the list names the first year with no holidays that any row has from her balance's date on" {
+  var rng = random.new(u64(each(0..100)))
+  var account = Account { ..account_with(0, 100), as_of: day("2027-12-28") + rng.below(8) }
+  account.schedule.holidays = Map()
+  for year in 2026..=2030 {
+    if rng.below(2) == 0 { account.schedule.holidays[day("{year}-07-04")] = "Closed" }
+  }
+
+  var missing = List<Int>()
+  for _ in 0..rng.below(4) {
+    first = day("{2026 + rng.below(4)}-12-26") + rng.below(10)
+    leave = Leave { first, last: first + rng.below(8) }
+    if rng.below(2) == 0 { account.approved.push(leave) } else { account.waiting.push(leave) }
+    for taken in leave.first..=leave.last {
+      year = date_of(taken).year
+      is_listed = account.schedule.holidays.has(day("{year}-07-04"))
+      if taken >= account.as_of and not is_listed { missing.push(year) }
+    }
+  }
+
+  var screen = Screen.new(account)
+  list = screen.press("v")
+  expect match missing.min() {
+    some(year) => list.contains("No holidays on file for {year}")
+    none => not list.contains("on file")
+  }
+}
+
 test "x asks first, and only y removes a waiting request" {
   var screen = Screen.new(with_february_waiting())
   list = screen.press("{march}v{down}")

@@ -7,6 +7,7 @@ import ./helpers {
   FakeStore, account_with, day, days, example_account, short_in_january, with_february_waiting,
 }
 import ./leave { Leave, date_of }
+import ./schedule { Schedule }
 import ./store { Store }
 
 with Store = FakeStore {}
@@ -299,6 +300,42 @@ test "an answer that would change with a missing year's holidays says so" {
   // No warning names a year that has holidays.
   expect is_warned == screen.contains("on file for")
   expect not screen_after([keys], completed).contains("on file for")
+}
+
+// The harms that must never happen: her manager can't tell that a holiday lowered the price, or
+// that the price rests on a year with none. Her other leave can be in an earlier such year.
+test "a printed request hides neither a holiday that it skips nor its year that has none" {
+  var rng = random.new(u64(each(0..200)))
+  var account = account_with(0, 500)
+  (account.policy.monthly_hours, account.policy.cap) = (100, 500)
+  if rng.below(2) == 0 { account.approved.push(days("2028-06-05", "2028-06-05")) }
+
+  var missing = List<Int>()
+  for year in 2027..=2030 {
+    if year > 2027 and rng.below(2) == 0 {
+      missing.push(year)
+    } else {
+      for date in ["01-02", "12-27", "12-31"] {
+        account.schedule.holidays[day("{year}-{date}")] = "Closed"
+      }
+    }
+  }
+
+  first = day("{2027 + rng.below(3)}-12-24") + rng.below(10)
+  request = Leave { first, last: first + 4 + rng.below(8) }
+  quote = Quote.new(account, day("2027-01-06"), request)
+  expect quote.refusal is none
+
+  letter = wording.letter(quote)
+  skips_a_holiday = quote.price < Schedule { week: account.schedule.week }.price(request)
+  expect letter.any(line => line.starts_with("Holidays:      None")) != skips_a_holiday
+
+  years = [Int(date_of(request.first).year), Int(date_of(request.last).year)]
+  for unlisted in [missing.filter(year => years.has(year)).min(), quote.year_without_holidays()] {
+    if unlisted is some(year) {
+      expect letter.count(line => line.ends_with("on file for {year}")) == 1
+    }
+  }
 }
 
 test "a screen of any size can be drawn" (columns: u8, rows: u8) {
