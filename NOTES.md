@@ -21,6 +21,7 @@
 14. Postponing changes the dates of that one request, and nothing else in my file.
 15. A postponed request is paid for once, at its new dates, whatever my balance's date. Its old dates hold no hours.
 16. A waiting request with working hours before today or my balance's date is never removed without my being told what becomes of them.
+17. A printed request never hides that it skips a holiday.
 
 ## Other rules
 - A waiting request counts exactly as an approved vacation does, even after its dates have passed. Below, "a vacation" and "planned leave" mean either kind. A half day that's in both lists is charged once, as approved.
@@ -41,7 +42,8 @@
 - If the calendar ends before she's back, she's given no day, and the balance at the end of 31 December 9999. As in the forecast, that includes carryover that's good through that day.
 - In the forecast, missing hours are shown as short and the balance stays at 0. They aren't taken from later earnings.
 - A file is refused, with exit code 1, if it has an unknown field, a control character in a name, carryover that expired before `as_of`, over 12 hours in a half day, or an amount that's negative or over a million hours.
-- A year that has no holidays in the file is taken to have none. The form and the printed request name the first such year that the answer rests on: one with the request, the day that she's back, a later week that was tried, or planned leave from `as_of` on. One holiday is enough for a year to count as listed.
+- A year that has no holidays in the file is taken to have none. The form and the printed request name the first such year that the answer rests on: one with the request, the day that she's back, a later week that was tried, or planned leave from `as_of` on. The list names the first in which any row has a day from `as_of` on. One holiday is enough for a year to count as listed.
+- The Holidays line gives the holidays that save her hours. If there are none, it names the request's own first year without holidays, and otherwise a printed Note does. If planned leave is in an earlier such year, that has a Note of its own.
 - Enter and Tab set a date that she has typed. A key that changes the request in another way drops the digits.
 - Pasted text counts for its digits alone, as if she had typed them. Digits after a date's eighth are ignored.
 - The file and today's date are read once, when the form opens.

@@ -25,6 +25,13 @@ pub fn Account.vacations(self) -> List<Leave> {
   @approved + @waiting
 }
 
+// Returns the first and last day of each vacation, leaving out the days before her balance's date.
+pub fn Account.spans_to_pay_for(self) -> List<(Day, Day)> {
+  @vacations()
+    .filter(vacation => vacation.last >= @as_of)
+    .map(vacation => (max(vacation.first, @as_of), vacation.last))
+}
+
 pub fn Account.is_approved(self, day: Day, half: Half) -> Bool {
   @approved.any(vacation => vacation.includes(day, half))
 }

@@ -7,7 +7,9 @@ import ./widgets { complaint, dialog_keys, hints, muted }
 import ./wording
 
 pub fn show(listing: Listing, edit form: Form) {
-  ui.panel("My leave", height: :fill, () => {
+  account = form.quote.account
+  year = account.schedule.year_without_holidays(account.spans_to_pay_for())
+  ui.panel(wording.title("My leave", year), height: :fill, () => {
     if listing.rows.is_empty() { return ui.label(" You have no approved or waiting leave.") }
 
     ui.label(" {columns("Dates", "Half days", "Cost", "Status")}", style: muted)

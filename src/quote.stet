@@ -118,14 +118,7 @@ pub fn Quote.year_without_holidays(self) -> Int? {
 
 // The same, for an answer that rests only on her planned leave and the request's days up to `last`.
 pub fn Quote.year_without_holidays_through(self, last: Day) -> Int? {
-  var spans: List<(Day, Day)> = [(@request.first, last)]
-  for vacation in @account.vacations() {
-    if vacation.last >= @account.as_of {
-      spans.push((max(vacation.first, @account.as_of), vacation.last))
-    }
-  }
-
-  @account.schedule.year_without_holidays(spans)
+  @account.schedule.year_without_holidays(@account.spans_to_pay_for() + [(@request.first, last)])
 }
 
 // The answer looks past the request, for the day that she's back or for a later week.

@@ -124,11 +124,11 @@ fn answer_panel(quote: Quote) {
     some(_) => ("Not covered", Style { color: :red })
   }
 
-  warning = quote.year_without_holidays().map(year => ". {wording.no_holidays(year)}") else ""
+  title = wording.title(verdict, quote.year_without_holidays())
 
   // There are always three rows or more, so that what's below doesn't jump as she moves the dates.
   lines = wording.answer(quote)
-  ui.panel("{verdict}{warning}", padding: (1, 0), border_style: style, () => {
+  ui.panel(title, padding: (1, 0), border_style: style, () => {
     for line in lines { ui.text(line) }
     for _ in lines.size..3 { ui.label("") }
   })

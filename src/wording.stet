@@ -204,16 +204,19 @@ fn request_year_without_holidays(quote: Quote) -> Int? {
   quote.account.schedule.year_without_holidays([(quote.request.first, quote.request.last)])
 }
 
-pub fn no_holidays(year: Int) -> Text { "No holidays on file for {year}" }
+fn no_holidays(year: Int) -> Text { "No holidays on file for {year}" }
+
+// A panel's title has the warning, so that it takes no row.
+pub fn title(words: Str, year_without_holidays: Int?) -> Text {
+  if year_without_holidays is some(year) { "{words}. {no_holidays(year)}" } else { words }
+}
 
 // Says which holidays the break skips. Her file may not list every year's yet, and then the price
 // may be too high.
 pub fn holidays(quote: Quote) -> Text {
-  if request_year_without_holidays(quote) is some(year) { return "None on file for {year}" }
-
   names = quote.account.schedule.holidays_in(quote.request)
   match names {
-    [] => "None"
+    [] => request_year_without_holidays(quote).map(year => "None on file for {year}") else "None"
     [name] => name
     else => "{names.size} are free"
   }
@@ -238,8 +241,13 @@ pub fn letter(quote: Quote, replaced: Leave? = none) -> List<Text> {
 
   if replaced is some(earlier) { lines.insert(1, "Replaces:      {dates(earlier)}") }
 
-  // The line for holidays may have named the year already.
-  if quote.year_without_holidays() is some(year) and year != request_year_without_holidays(quote) {
+  own_year = request_year_without_holidays(quote)
+  if quote.year_without_holidays() is some(year) and year != own_year {
+    lines.push("Note:          {no_holidays(year)}")
+  }
+
+  // The line for holidays only names the request's own year if it has no holiday to give.
+  if own_year is some(year) and not quote.account.schedule.holidays_in(request).is_empty() {
     lines.push("Note:          {no_holidays(year)}")
   }
 
