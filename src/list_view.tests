@@ -329,6 +329,15 @@ test "p asks first, and only y postpones, whatever dates are on the form" {
   ]
 }
 
+test "a postponed morning doesn't replace that day's afternoon" {
+  tuesday = days("2027-02-16", "2027-02-16")
+  afternoon = Leave { ..tuesday, starts_at_midday: true }
+  morning = Leave { ..tuesday, ends_at_midday: true }
+  var screen = Screen.new(with_waiting([afternoon, morning]))
+  _ = screen.press("v{down}py")
+  expect screen.letter()[1] == "Replaces:      Tue 16 Feb 2027, until midday"
+}
+
 test "p does nothing on an approved row, or in an empty list" {
   var screen = Screen.new(example_account())
   expect screen.press("v{down}py").contains("Only a waiting request can be postponed.")

@@ -159,7 +159,7 @@ test "a postponed request keeps its half days and its place, and can overlap its
     friday = days("2027-02-12", "2027-02-12")
     write_example_with([midday_to_midday("2027-10-06", "2027-10-14"), friday])
     expect postpone(row: 3)[..7] == [
-      "Replaces:      Wed 6 Oct to Thu 14 Oct 2027",
+      "Replaces:      Wed 6 Oct to Thu 14 Oct 2027, midday to midday",
       "First day:     Wed 13 Oct 2027, afternoon only",
       "Last day:      Thu 21 Oct 2027, morning only",
       "Leave used:    44 h",
