@@ -338,6 +338,30 @@ test "a postponed morning doesn't replace that day's afternoon" {
   expect screen.letter()[1] == "Replaces:      Tue 16 Feb 2027, until midday"
 }
 
+// The harm that must never happen: her manager can't tell which request to drop. This tries every
+// stretch of the half days in three days.
+test "no two requests have the same Replaces line, and each reads as its question did" {
+  start = 2 * day("2027-02-16")
+  var seen = Set<Text>()
+  for first in start..start + 6 {
+    for last in first..start + 6 {
+      request = Leave {
+        first: first / 2,
+        last: last / 2,
+        starts_at_midday: first % 2 == 1,
+        ends_at_midday: last % 2 == 0,
+      }
+
+      var screen = Screen.new(Account { ..account_with(0, 40), waiting: [request] })
+      question = screen.press("vp")
+      _ = screen.press("y")
+      replaced: Text = screen.letter()[1].trim_prefix("Replaces:      ")
+      expect not seen.has(replaced) and question.contains("│  {replaced}  ")
+      seen.add(replaced)
+    }
+  }
+}
+
 test "p does nothing on an approved row, or in an empty list" {
   var screen = Screen.new(example_account())
   expect screen.press("v{down}py").contains("Only a waiting request can be postponed.")
