@@ -21,7 +21,7 @@
 14. Postponing changes the dates of that one request, and nothing else in my file.
 15. A postponed request is paid for once, at its new dates, whatever my balance's date. Its old dates hold no hours.
 16. A waiting request with working hours before today or my balance's date is never removed without my being told what becomes of them.
-17. A printed request never hides that it skips a holiday.
+17. A printed request never hides that it skips a holiday, or which half days it replaces.
 
 ## Other rules
 - A waiting request counts exactly as an approved vacation does, even after its dates have passed. Below, "a vacation" and "planned leave" mean either kind. A half day that's in both lists is charged once, as approved.

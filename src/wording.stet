@@ -239,7 +239,9 @@ pub fn letter(quote: Quote, replaced: Leave? = none) -> List<Text> {
     "Balance then:  {in_hours(back.hours)}, as projected on {date(quote.today)}",
   ]
 
-  if replaced is some(earlier) { lines.insert(1, "Replaces:      {dates(earlier)}") }
+  if replaced is some(earlier) {
+    lines.insert(1, "Replaces:      {dates_and_half_days(earlier)}")
+  }
 
   own_year = request_year_without_holidays(quote)
   if quote.year_without_holidays() is some(year) and year != own_year {
