@@ -43,10 +43,10 @@ def press(keyboard, keys, expected):
 
 
 @contextlib.contextmanager
-def open_form(output=None):
+def open_form(output=None, today="2027-01-06"):
     keyboard, terminal = pty.openpty()
     fcntl.ioctl(terminal, termios.TIOCSWINSZ, struct.pack("4H", 24, 80, 0, 0))
-    command = [os.environ["PROGRAM"], "account.json", "--today", "2027-01-06"]
+    command = [os.environ["PROGRAM"], "account.json", "--today", today]
     program = subprocess.Popen(command, stdin=terminal, stdout=output or terminal)
     os.close(terminal)
     try:
@@ -103,6 +103,22 @@ def postpone_to_the_end_of_the_calendar():
         press(keyboard, b"v\x1b[Fp\x0c", b"It can't be postponed")
 
 
+def remove_the_whole_calendar():
+    """The request has every day that there is. Her balance has paid for half, and the rest are past."""
+    write_account(years=1)
+    set_waiting("0000-01-01", "9999-12-31")
+    account = {**read_account(), "balance": {"as_of": "5000-01-01", "this_year": 24}}
+    with open("account.json", "w") as file:
+        json.dump(account, file)
+    with open_form(today="9999-12-31") as (keyboard, program):
+        press(keyboard, b"", b"Time off for Maya")
+        press(keyboard, b"vp\x0c", b"because 10435432 h are before your balance's date")
+        press(keyboard, b"x\x0c", b"Another 10435496 h have passed")
+        press(keyboard, b"yq", b"")
+        assert program.wait(60) == 0
+        assert read_account() == {**account, "waiting": []}
+
+
 def approve_and_cancel():
     """Approves the request that's waiting, and then cancels the first vacation that's to come."""
     expected = read_account()
@@ -142,5 +158,6 @@ approve_and_cancel()
 request(years=1, first=b"2030-06-04", far=b"9999-12-31", back=b"Not before the calendar ends")
 approve_and_cancel()
 postpone_to_the_end_of_the_calendar()
+remove_the_whole_calendar()
 print_to_a_pipe()
 submit_from_a_pipe()
