@@ -11,7 +11,7 @@
 4. The hours that expire soonest are used first, and never after they expire.
 5. Earnings stop at the cap, and I lose hours only by using them or by their expiry.
 6. The week that's suggested is the earliest later one in which the same break is covered.
-7. The balance that I'm told I'll come back to is what I can spend when I'm back at work, and has no hour in it that has expired by then.
+7. The balance that I'm told I'll come back to is what I have when I'm back at work, and has no hour in it that has expired by then.
 8. The reason that I'm given for a refusal is true, and so are the day and the vacation that it names.
 9. The forecast, and the share of carryover in my request, come from the same projection that decides the request.
 10. No hour is promised twice: a request that I'm given is covered together with all my approved and waiting leave, and shares no working hours with any of it.

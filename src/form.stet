@@ -47,7 +47,8 @@ spec fn has_past_hours(question: Question, account: Account, today: Day) -> Bool
 }
 
 // The change is to the row that the question names, and never cancels a vacation that has begun.
-// New dates are a request that's accepted, along with all her other leave, and isn't paid for yet.
+// New dates are a request that's accepted, along with all her other leave, and only replace dates
+// that her balance hasn't paid for.
 spec fn is_fair(question: Question, account: Account, today: Day) -> Bool {
   row = question.row
   is_true_booking(account, row)
