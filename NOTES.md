@@ -1,9 +1,5 @@
 # Notes
 
-## Open questions about the spec
-- Should `p` warn of old hours that have passed, as `x` does? If she took 16 to 18 February and postpones it on the 22nd, those hours are given back. For now, postponing is taken to mean that she didn't go, and there's no warning.
-- Should `x` leave out of the hours that it "gives back" those that she won't see again? Other leave in a hand-edited file may have the same half days, and hours can since have expired or met the cap. For now it gives all the request's working hours from `as_of` until today.
-
 ## Rules that must always hold
 1. I'm never given a request that I won't have the hours for, and I'm not refused one that I will.
 2. A new request never leaves a vacation that's already approved uncovered.
