@@ -41,6 +41,9 @@ pub fn account_with(
   }
 }
 
+// An account whose one vacation needs most of the hours that she'll have by then.
+pub fn with_may_vacation() -> Account { account_with(24, 10, [days("2027-05-24", "2027-06-01")]) }
+
 // The account in examples/maya.json, whose own carryover is 24.
 pub fn example_account(carryover: Amount = 24) -> Account {
   january = Leave { ..days("2027-01-21", "2027-01-22"), starts_at_midday: true }

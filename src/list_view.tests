@@ -1,4 +1,3 @@
-// These tests open her list from the form, in a Session that runs the view with no terminal.
 import random
 import ./account { Account }
 import ./balance { Balance }
@@ -8,39 +7,12 @@ import ./helpers {
 }
 import ./hours { Amount, Hours }
 import ./leave { Leave, date_of }
+import ./screen_driver { Screen, chosen, down, escape, pasted, rows, up }
 import ./store { Store }
-import ./view
 
 with Store = FakeStore {}
 
-const up = "\x1b[A"
-const down = "\x1b[B"
-const escape = "\x1b"
 const march = "2027-03-02\r2027-03-04\r"
-
-type Screen { form: Form, session: ui.Session }
-
-fn Screen.new(take account: Account, today: Str = "2027-01-06") -> Screen {
-  Screen { form: Form.new(account, day(today)), session: ui.Session.new((80, 24)) }
-}
-
-// Returns the text on the screen after these keys.
-fn Screen.press(edit self, keys: Str) -> Text {
-  @session.send_keys(keys)
-  edit form = @form
-  @session.render((edit provider) => with ui.View = edit provider { view.show(edit form) }).text()
-}
-
-// Returns the words in each row of the list.
-fn rows(screen: Str) -> List<Text> {
-  screen.lines()
-    .filter(line => line.contains(" h approved") or line.contains(" h waiting"))
-    .map(line => line.replace("│", "").words().list().join(" "))
-}
-
-fn chosen(screen: Str) -> Text {
-  rows(screen).first_where(row => row.starts_with(">")) else panic("no row is chosen")
-}
 
 test "v lists her leave, earliest first, and Esc goes back" {
   var screen = Screen.new(with_february_waiting())
@@ -52,7 +24,7 @@ test "v lists her leave, earliest first, and Esc goes back" {
   ]
 
   // The form's own keys, and a paste, do nothing here.
-  _ = screen.press("h5w\r\x1b[200~20270802\x1b[201~")
+  _ = screen.press("h5w\r{pasted("20270802")}")
   expect screen.press(escape) == before and Store.changes.is_empty()
 }
 
@@ -157,7 +129,7 @@ test "x asks first, and only y removes a waiting request" {
   question = screen.press("x")
   expect question.contains("Remove this waiting request?") and not question.contains("left short")
   expect question.contains("│  Tue 16 Feb to Thu 18 Feb 2027  ")
-  expect screen.press("\r{down}a\x1b[200~y\x1b[201~") == question
+  expect screen.press("\r{down}a{pasted("y")}") == question
   expect screen.press(each("n", escape)) == list and screen.press("y") == list
   expect Store.changes.is_empty()
 
@@ -278,13 +250,6 @@ test "the forecast can be drawn after the months that it was scrolled to are gon
   var screen = Screen.new(account_with(0, 80, [days("2030-05-06", "2030-05-06")]))
   _ = screen.press("{"]".repeat(60)}vxy")
   expect screen.press(escape).contains("│Jan 2027")
-}
-
-// Returns the request that's printed once the form has closed.
-fn Screen.letter(self) -> List<Text> {
-  expect @session.has_quit()
-  :postponed(replaced, replacement) = @form.stage else panic("nothing was postponed")
-  wording.letter(replacement, replaced)
 }
 
 fn with_waiting(take waiting: List<Leave>) -> Account { Account { ..example_account(), waiting } }

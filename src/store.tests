@@ -1,9 +1,7 @@
 import random
 import system { FakeDisk }
-import extra/term_ui as ui
-import ./form { Form }
-import ./helpers { account_json, day, days }
-import ./view
+import ./helpers { account_json, days }
+import ./screen_driver { Screen, down, escape, up }
 
 fn disk_with_account() -> FakeDisk {
   var disk = FakeDisk.new()
@@ -63,39 +61,47 @@ test "after a power cut the file is the old one or the new, and the new if it wa
 // answers for an account other than the file's.
 test "whatever keys she presses, the file only changes when she confirms" {
   steps = [
-    "v", "v", "a", "x", "x", "y", "y", "n", "\x1b", "\x1b", "\r", "\r", "w", "\x1b[B", "\x1b[A",
-    "p", "p",
+    "v",
+    "v",
+    "a",
+    "x",
+    "x",
+    "y",
+    "y",
+    "n",
+    escape,
+    escape,
+    "\r",
+    "\r",
+    "w",
+    down,
+    up,
+    "p",
+    "p",
   ]
   var rng = random.new(u64(each(0..20)))
-  var file = open_file(), form = Form.new(account_file.parse(account_json), day("2027-01-06"))
-  var session = ui.Session.new((80, 24)), screen = ""
+  var file = open_file(), screen = Screen.new(account_file.parse(account_json)), shown = ""
   for _ in 0..120 {
     keys = steps[rng.below(steps.size)]
-    confirms = (keys == "y" and screen.contains("Change your file"))
-      or (keys == "\r" and screen.contains("Ready to submit"))
+    confirms = (keys == "y" and shown.contains("Change your file"))
+      or (keys == "\r" and shown.contains("Ready to submit"))
     before = io.read("maya.json")
-    session.send_keys(keys)
-    screen = session
-      .render((edit provider) => with ui.View = edit provider, Store = edit file {
-        view.show(edit form)
-      })
-      .text()
+    shown = with Store = edit file { screen.press(keys) }
 
     after = io.read("maya.json")
     expect (after != before) == confirms
-    if session.has_quit() {
+    if screen.session.has_quit() {
       waiting = account_file.parse(after).waiting
-      if form.stage is :postponed(replaced, replacement) {
+      if screen.form.stage is :postponed(replaced, replacement) {
         expect waiting.has(replacement.request) and not waiting.has(replaced)
       } else {
-        expect waiting.last() == form.quote.request
+        expect waiting.last() == screen.form.quote.request
       }
 
       file = OpenFile { path: "maya.json", contents: after }
-      form = Form.new(account_file.parse(after), day("2027-01-06"))
-      (session, screen) = (ui.Session.new((80, 24)), "")
+      (screen, shown) = (Screen.new(account_file.parse(after)), "")
     }
 
-    expect form.quote.account == account_file.parse(after)
+    expect screen.form.quote.account == account_file.parse(after)
   }
 }

@@ -7,6 +7,7 @@ import ./account_file
 import ./helpers { days }
 import ./leave { Leave }
 import ./main
+import ./screen_driver { down }
 
 const example: [u8] = embed "../examples/maya.json"
 
@@ -107,7 +108,7 @@ fn write_example_with(requests: [Leave]) {
 // Postpones the request in this row of her list, and returns the lines that are printed.
 fn postpone(row: Size) -> List<Text> {
   form = open_form()
-  press(form, "v{"\x1b[B".repeat(row)}p", "Postpone this")
+  press(form, "v{down.repeat(row)}p", "Postpone this")
   expect submit(form, "y")
   output = form.terminal_output()
   printed = output.cut_text("Time off request from Maya Okafor").1 else panic("it has no title")
@@ -175,8 +176,8 @@ test "a postponed request keeps its half days and its place, and can overlap its
 fn ask_to_approve_and_postpone() -> (HostProcess, HostProcess) {
   write_example_with([days("2027-02-16", "2027-02-18")])
   (approving, postponing) = (open_form(), open_form())
-  press(approving, "v\x1b[Ba", "Was this waiting request approved?")
-  press(postponing, "v\x1b[Bp", "Postpone this")
+  press(approving, "v{down}a", "Was this waiting request approved?")
+  press(postponing, "v{down}p", "Postpone this")
   (approving, postponing)
 }
 

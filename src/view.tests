@@ -1,39 +1,20 @@
-// A Session runs the view with no terminal.
 import random
 import ./account { Account }
 import ./balance { Balance, Policy }
 import ./hours { Hours }
 import ./helpers {
   FakeStore, account_with, day, days, example_account, short_in_january, with_february_waiting,
+  with_may_vacation,
 }
 import ./leave { Leave, date_of }
 import ./schedule { Schedule }
+import ./screen_driver {
+  Screen, backspace, down, escape, forecast_row, left, page_down, page_up, pasted, right,
+  screen_after, shift_tab, up,
+}
 import ./store { Store }
 
 with Store = FakeStore {}
-
-const up = "\x1b[A"
-const down = "\x1b[B"
-const right = "\x1b[C"
-const left = "\x1b[D"
-const page_up = "\x1b[5~"
-const page_down = "\x1b[6~"
-
-// A terminal sends pasted text between these marks, and not as keys.
-fn pasted(text: Str) -> Text { "\x1b[200~{text}\x1b[201~" }
-
-fn maya() -> Account { account_with(24, 10, [days("2027-05-24", "2027-06-01")]) }
-
-fn render(edit session: ui.Session, edit form: Form) -> Text {
-  session.render((edit provider) => with ui.View = edit provider { show(edit form) }).text()
-}
-
-// Returns the text on the screen after these keys are typed.
-fn screen_after(keys: [Str], take account: Account = maya(), today: Str = "2027-01-06") -> Text {
-  var form = Form.new(account, day(today)), session = ui.Session.new((80, 24))
-  for key in keys { session.send_keys(key) }
-  render(edit session, edit form)
-}
 
 test "the arrows and page keys move the date that Tab has chosen" {
   screen = screen_after([page_down, page_down, page_up, down, right, "\t", down, down, up, left])
@@ -80,7 +61,11 @@ test "no day is named if the calendar ends before she's back" {
 }
 
 test "the longest figures can be read at 80 by 24, and take no row from the forecast" {
-  account = Account { ..maya(), opening: Balance { carryover: 999_999.75, current: 999_999.5 } }
+  account = Account {
+    ..with_may_vacation(),
+    opening: Balance { carryover: 999_999.75, current: 999_999.5 },
+  }
+
   keys = "2027-02-16\r2027-03-24\rh"
   screen = screen_after([keys], account)
   expect screen.contains("You'd come back to 1999807.25 h on Wed 24 Mar 2027, in the afternoon.")
@@ -179,7 +164,7 @@ test "a waiting request that would run out is called that" {
 }
 
 test "leave that's in both lists is named and marked as approved" {
-  account = Account { ..maya(), waiting: maya().approved }
+  account = Account { ..with_may_vacation(), waiting: with_may_vacation().approved }
   screen = screen_after(["2027-05-21\r"], account)
   expect screen.contains("It overlaps your approved vacation") and screen.contains("26▒▒ 27▒▒")
 }
@@ -339,9 +324,8 @@ test "a printed request hides neither a holiday that it skips nor its year that 
 }
 
 test "a screen of any size can be drawn" (columns: u8, rows: u8) {
-  var form = Form.new(maya(), day("2027-01-06"))
-  var session = ui.Session.new((Int(columns), Int(rows)))
-  _ = render(edit session, edit form)
+  var screen = Screen.new(with_may_vacation(), size: (Int(columns), Int(rows)))
+  _ = screen.draw()
 }
 
 test "both dates can be typed, with or without dashes" {
@@ -376,8 +360,8 @@ test "a paste does just what typing its digits would" (choices: List<u8>, state:
 }
 
 test "a date that's half typed can be corrected or dropped" {
-  expect screen_after(["202711\x7f"]).contains("First day 2027-1_-__")
-  expect screen_after(["202711", "\x1b"]).contains("First day Mon 11 Jan 2027")
+  expect screen_after(["202711{backspace}"]).contains("First day 2027-1_-__")
+  expect screen_after(["202711", escape]).contains("First day Mon 11 Jan 2027")
 }
 
 test "a date that's refused stays on the screen" {
@@ -416,12 +400,6 @@ test "the calendar can show the first and last days that there are" {
   expect screen_after(["9999-12-27\r"]).contains("31█ ")
 }
 
-// Returns the words in the forecast's row for a month.
-fn forecast_row(screen: Str, month: Str) -> Text? {
-  line = try screen.lines().first_where(line => line.starts_with("│{month}"))
-  line.replace("│", "").words().list().join(" ")
-}
-
 test "the forecast shows earnings, expiry and missing hours" {
   screen = screen_after(["2027-04-05\r"])
   expect screen.contains("Forecast in hours: cap 100, carryover good through 31 March")
@@ -457,7 +435,7 @@ test "the forecast scrolls, and stops at each end" {
 test "Enter shows a covered request, whose dates can't change until she goes back" {
   expect screen_after(["\r"]).contains("These dates can't be requested.")
   expect screen_after(["w\r", down]).contains("First day:     Mon 15 Feb 2027, whole day")
-  expect not screen_after(["w\r", "\x1b"]).contains("Ready to submit")
+  expect not screen_after(["w\r", escape]).contains("Ready to submit")
 }
 
 test "a request that isn't saved stays under review, with the reason" {
@@ -473,42 +451,37 @@ test "the form's keys fit on one line" {
 }
 
 test "no keys break the screen" (choices: List<u8>) {
-  var form = Form.new(maya(), day("2027-01-06")), session = ui.Session.new((80, 24))
-  _ = render(edit session, edit form)
+  var screen = Screen.new(with_may_vacation())
+  _ = screen.draw()
   for choice in choices.first_items(40) {
-    events = session.active_events()
-    session.send_event(events[choice % events.size])
-    expect render(edit session, edit form).contains("Time off for Maya")
-    if session.has_quit() { break }
+    events = screen.session.active_events()
+    screen.session.send_event(events[choice % events.size])
+    expect screen.draw().contains("Time off for Maya")
+    if screen.session.has_quit() { break }
   }
 }
 
 // Whole dates are among the steps, since random digits seldom make one.
 fn random_keys(seed: u64) -> List<Text> {
   dates: List<Text> = ["2027-01-08", "2027-08-04", "2027-02-30", "2"]
-  keys: List<Text> = ["\x7f", "\x1b", "\t", "\r", "h", "w", "[", "]", up, down, left, page_down]
+  keys: List<Text> = [backspace, escape, "\t", "\r", "h", "w", "[", "]", up, down, left, page_down]
   steps = dates + keys
   var rng = random.new(seed), chosen = List<Text>()
   for _ in 0..25 { chosen.push(steps[rng.below(steps.size)]) }
   chosen
 }
 
-fn press(edit form: Form, keys: Str) {
-  var session = ui.Session.new((80, 24))
-  session.send_keys(keys)
-  _ = render(edit session, edit form)
-}
-
 test "Tab always switches to the other day, unless it says why the typed date is refused" {
-  tab = each("\t", "\x1b[Z")  // The second is Shift-Tab.
-  var form = Form.new(maya(), day("2027-01-06"))
+  tab = each("\t", shift_tab)
+  var screen = Screen.new(with_may_vacation())
   for keys in random_keys(u64(each(0..30))) {
-    press(edit form, keys)
-    if form.stage is not :choosing { continue }
+    screen = screen.fork()  // The keys go on, even after a request is submitted.
+    _ = screen.press(keys)
+    if screen.form.stage is not :choosing { continue }
 
-    var after = copy form
-    press(edit after, tab)
-    is_refused = after.is_typing() and not after.notice.is_empty()
-    expect (after.editing == form.editing) == is_refused
+    var after = screen.fork()
+    _ = after.press(tab)
+    is_refused = after.form.is_typing() and not after.form.notice.is_empty()
+    expect (after.form.editing == screen.form.editing) == is_refused
   }
 }
