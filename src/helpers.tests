@@ -1,6 +1,8 @@
 // What the tests of several modules share.
+import system { FakeDisk }
 import time
 import ./account { Account }
+import ./account_file
 import ./balance { Balance, Policy }
 import ./change { Change }
 import ./hours { Amount }
@@ -44,16 +46,9 @@ pub fn account_with(
 // An account whose one vacation needs most of the hours that she'll have by then.
 pub fn with_may_vacation() -> Account { account_with(24, 10, [days("2027-05-24", "2027-06-01")]) }
 
-// The account in examples/maya.json, whose own carryover is 24.
-pub fn example_account(carryover: Amount = 24) -> Account {
-  january = Leave { ..days("2027-01-21", "2027-01-22"), starts_at_midday: true }
-  var account = account_with(carryover, 14, [january, days("2027-05-24", "2027-06-02")])
-  for date in ["01-01", "01-18", "05-31", "06-18", "07-05", "09-06", "11-25", "12-24", "12-31"] {
-    account.schedule.holidays[day("2027-{date}")] = "Holiday"
-  }
+pub const example_json: [u8] = embed "../examples/maya.json"
 
-  account
-}
+pub fn example_account() -> Account { account_file.parse(example_json) }
 
 // The same, with a request for 16 to 18 February waiting.
 pub fn with_february_waiting() -> Account {
@@ -80,6 +75,12 @@ pub const account_json = `
     "holidays": {"2027-02-15": "Presidents' Day"}
   }
   `
+
+pub fn disk_with_account() -> FakeDisk {
+  var disk = FakeDisk.new()
+  disk.files["account.json"] = copy account_json.bytes
+  disk
+}
 
 // Stands in for her file, and takes every change.
 pub data FakeStore { changes: List<Change> = [] }

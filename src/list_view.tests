@@ -283,7 +283,7 @@ test "p asks first, and only y postpones, whatever dates are on the form" {
   _ = screen.press("py")
   expect Store.changes == [:postpone(0, days("2027-02-23", "2027-02-25"))]
   expect screen.letter() == [
-    "Time off request from Maya",
+    "Time off request from Maya Okafor",
     "Replaces:      Tue 16 Feb to Thu 18 Feb 2027",
     "First day:     Tue 23 Feb 2027, whole day",
     "Last day:      Thu 25 Feb 2027, whole day",

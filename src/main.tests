@@ -1,18 +1,12 @@
 // These tests run the real main on a fake terminal. Time is simulated, so waiting takes no time.
 import clock { FakeClock }
 import sockets { FakeSignals }
-import system { FakeDisk, FakeEnv, FakeLog, FakeStdin, FakeStdout }
+import system { FakeEnv, FakeLog, FakeStdin, FakeStdout }
 import unix { FakeTerminal }
-import ./helpers { account_json, days }
+import ./helpers { account_json, days, disk_with_account }
 import ./leave { Leave }
 
-fn disk_with_account() -> FakeDisk {
-  var disk = FakeDisk.new()
-  disk.files["maya.json"] = copy account_json.bytes
-  disk
-}
-
-with Env = FakeEnv { vars: Map(), arguments: ["maya.json", "--today", "2027-01-06"] },
+with Env = FakeEnv { vars: Map(), arguments: ["account.json", "--today", "2027-01-06"] },
   Fs, Disk, FileInfo, FileControl = disk_with_account(),
   Log = FakeLog.new(),
   Signals = FakeSignals.new(),
@@ -50,13 +44,13 @@ test "it says so if there's no terminal" {
 }
 
 test "it says so if the file is missing" {
-  _ = Fs.files.swap_remove("maya.json")
+  _ = Fs.files.swap_remove("account.json")
   expect main() == 1 and Log.lines.any(line => line.contains("no such file"))
 }
 
 test "it says what's wrong with a file" {
   run_as_written()
-  Fs.files["maya.json"] = copy account_json.replace("100", "-1").bytes
+  Fs.files["account.json"] = copy account_json.replace("100", "-1").bytes
   expect main() == 1 and Log.lines.any(line => line.contains("policy.cap"))
 }
 
@@ -79,7 +73,7 @@ test "the request is printed after the screen is put back" {
       + "\n"
   )
 
-  expect account_file.parse(Fs.files["maya.json"]).waiting
+  expect account_file.parse(Fs.files["account.json"]).waiting
     == [Leave { ..days("2027-02-12", "2027-02-18"), ends_at_midday: true }]
 }
 
@@ -96,7 +90,7 @@ test "if the file can't be saved, the form says why, and she can try again" {
   Stdin.after(2s, each("q", "\rq"))
   Fs.free_bytes = 0
   expect main() == 0 and Stdout.out.contains("Your file couldn't be saved")
-  expect not was_printed() and Fs.files["maya.json"] == account_json.bytes
+  expect not was_printed() and Fs.files["account.json"] == account_json.bytes
 }
 
 test "whichever step of a save fails, the request is printed just if it's in the file" {
@@ -107,9 +101,9 @@ test "whichever step of a save fails, the request is printed just if it's in the
   Fs.failing_changes = [step]
   expect main() == 0 and Fs.changes_tried < 20
   if was_printed() {
-    expect account_file.parse(Fs.files["maya.json"]).waiting.size == 1
+    expect account_file.parse(Fs.files["account.json"]).waiting.size == 1
   } else {
-    expect Fs.files["maya.json"] == account_json.bytes
+    expect Fs.files["account.json"] == account_json.bytes
     expect Stdout.out.contains("Your file couldn't be saved")
   }
 }
@@ -117,16 +111,17 @@ test "whichever step of a save fails, the request is printed just if it's in the
 test "whichever step of a save fails, a postponement is printed just if it's in the file" {
   run_as_written()
   before = account_file.edited(account_json, :submit(days("2027-02-16", "2027-02-18")))
-  Fs.files["maya.json"] = copy before.bytes
+  Fs.files["account.json"] = copy before.bytes
   Stdin.after(1s, "vpy\r\r")  // The Enters mustn't reach the form.
   Stdin.after(1m, "q")
   step = each(0..20)
   Fs.failing_changes = [step]
   expect main() == 0 and Fs.changes_tried < 20
   if was_printed() {
-    expect Fs.files["maya.json"] == before.replace("02-16", "02-23").replace("02-18", "02-25").bytes
+    expect Fs.files["account.json"]
+      == before.replace("02-16", "02-23").replace("02-18", "02-25").bytes
   } else {
-    expect Fs.files["maya.json"] == before.bytes and not Stdout.out.contains("Time off request")
+    expect Fs.files["account.json"] == before.bytes and not Stdout.out.contains("Time off request")
     expect Stdout.out.contains("Your file couldn't be saved")
   }
 }
@@ -135,7 +130,7 @@ test "whichever step of a save fails, a postponement is printed just if it's in 
 test "without --today, it goes by the date where she is" with Clock = FakeClock.new() {
   run_as_written()
   (rule, today) = each(("HST10", "Sun 28 Feb 2027"), ("JST-9", "Mon 1 Mar 2027"))
-  Env.arguments = ["maya.json"]
+  Env.arguments = ["account.json"]
   Env.vars["TZ"] = rule
   Stdin.after(1s, "q")
   expect main() == 0 and Stdout.out.contains("Today is {today}")
@@ -143,12 +138,12 @@ test "without --today, it goes by the date where she is" with Clock = FakeClock.
 
 test "it doesn't guess the date in a time zone that it doesn't know" {
   run_as_written()
-  Env.arguments = ["maya.json"]
+  Env.arguments = ["account.json"]
   Env.vars["TZ"] = "Nowhere/Land"
   expect main() == 1 and Log.lines.any(line => line.contains("give --today"))
 }
 
 test "a --today that isn't a date is refused" {
-  Env.arguments = ["maya.json", "--today", "2027-02-30"]
+  Env.arguments = ["account.json", "--today", "2027-02-30"]
   expect main() == 2
 }

@@ -1,18 +1,11 @@
 import random
-import system { FakeDisk }
-import ./helpers { account_json, days }
+import ./helpers { account_json, days, disk_with_account }
 import ./screen_driver { Screen, down, escape, up }
-
-fn disk_with_account() -> FakeDisk {
-  var disk = FakeDisk.new()
-  disk.files["maya.json"] = copy account_json.bytes
-  disk
-}
 
 with Fs, Disk, FileInfo, FileControl = disk_with_account()
 
 fn open_file() -> OpenFile {
-  OpenFile { path: "maya.json", contents: copy account_json.bytes }
+  OpenFile { path: "account.json", contents: copy account_json.bytes }
 }
 
 fn OpenFile.make(edit self, change: Change) -> Store.save {
@@ -28,15 +21,15 @@ test "her own saves don't count as the file changing" {
     expect file.make(change) is :saved
   }
 
-  expect account_file.parse(Fs.files["maya.json"]).approved == [days("2027-02-16", "2027-02-18")]
+  expect account_file.parse(Fs.files["account.json"]).approved == [days("2027-02-16", "2027-02-18")]
 }
 
 test "a file that was edited, emptied or removed meanwhile is left as it is" {
   var file = open_file()
   contents: Text? = each(account_json.replace("100", "101"), "{account_json}\n", "", none)
-  if contents is some(text) { io.save("maya.json", text) } else { io.remove("maya.json") }
+  if contents is some(text) { io.save("account.json", text) } else { io.remove("account.json") }
   expect file.make(february()) is :changed
-  expect Fs.files.get("maya.json").map(bytes => bytes.utf8_lossy()) == contents
+  expect Fs.files.get("account.json").map(bytes => bytes.utf8_lossy()) == contents
 }
 
 test "a second form can't make the same change again" {
@@ -51,7 +44,7 @@ test "after a power cut the file is the old one or the new, and the new if it wa
   is_saved = file.make(february()) is :saved
   Disk.restart(each(0..10))
 
-  found = io.read_text("maya.json")
+  found = io.read_text("account.json")
   expect found == account_file.edited(account_json, february())
     or (found == account_json and not is_saved)
   if steps == 11 { expect is_saved }  // So no step was left out.
@@ -85,10 +78,10 @@ test "whatever keys she presses, the file only changes when she confirms" {
     keys = steps[rng.below(steps.size)]
     confirms = (keys == "y" and shown.contains("Change your file"))
       or (keys == "\r" and shown.contains("Ready to submit"))
-    before = io.read("maya.json")
+    before = io.read("account.json")
     shown = with Store = edit file { screen.press(keys) }
 
-    after = io.read("maya.json")
+    after = io.read("account.json")
     expect (after != before) == confirms
     if screen.session.has_quit() {
       waiting = account_file.parse(after).waiting
@@ -98,7 +91,7 @@ test "whatever keys she presses, the file only changes when she confirms" {
         expect waiting.last() == screen.form.quote.request
       }
 
-      file = OpenFile { path: "maya.json", contents: after }
+      file = OpenFile { path: "account.json", contents: after }
       (screen, shown) = (Screen.new(account_file.parse(after)), "")
     }
 

@@ -4,12 +4,10 @@ import sim
 import extra/tui
 import server/scenarios { HostProcess, becomes_true, read_file, start_command, write_file }
 import ./account_file
-import ./helpers { days }
+import ./helpers { days, example_json }
 import ./leave { Leave }
 import ./main
 import ./screen_driver { down }
-
-const example: [u8] = embed "../examples/maya.json"
 
 fn shows(form: HostProcess, text: Str) -> Bool {
   var pane = tui.Pane.new(80, 24, 0)
@@ -28,7 +26,7 @@ fn open_form() -> HostProcess {
 
 // Either request is covered by itself, but not with the other.
 fn review_both() -> (HostProcess, HostProcess) {
-  write_file("maya.json", example)
+  write_file("maya.json", example_json)
   (first, second) = (open_form(), open_form())
   press(first, "2027-02-16\r2027-02-18\r\r", "Ready to submit")
   press(second, "2027-03-02\r2027-03-04\r\r", "Ready to submit")
@@ -51,7 +49,7 @@ fn waiting() -> List<Leave> {
 
 test "a request is printed, and counts the next time that the form is opened" with scenarios {
   scenarios.run(main.main, autostart: false, () => {
-    write_file("maya.json", example)
+    write_file("maya.json", example_json)
     form = open_form()
     press(form, "2027-02-16\r2027-02-18\r\r", "Ready to submit")
     expect submit(form) and waiting() == [days("2027-02-16", "2027-02-18")]
@@ -59,7 +57,7 @@ test "a request is printed, and counts the next time that the form is opened" wi
 
     var others = json.parse(read_file("maya.json") else panic("it's gone")).tree()
     _ = others.remove("waiting")
-    expect others == json.parse(example).tree()
+    expect others == json.parse(example_json).tree()
     press(open_form(), "2027-03-02\r2027-03-04\r", "Your plans would be 20 h short.")
   })
 }
@@ -97,7 +95,7 @@ test "if two forms submit at once, just one request is saved and printed" with s
 }
 
 fn write_example_with(requests: [Leave]) {
-  var contents = copy example
+  var contents = copy example_json
   for request in requests {
     contents = account_file.edited(contents, :submit(request)).into_bytes()
   }

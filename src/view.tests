@@ -41,7 +41,8 @@ test "the form and the request say when she's back at work, and her balance then
     (24, "2027-02-15\r2027-02-19\r", 28, "Mon 22 Feb 2027, in the morning", 12),
   )
 
-  account = example_account(Hours.units(100 * carryover))
+  var account = example_account()
+  account.opening.carryover = Hours.units(100 * carryover)
   screen = screen_after([keys], account)
   expect screen.contains("Covered") and screen.contains("Cost      {cost} h")
   expect screen.contains("You'd come back to {balance} h on {back}.")

@@ -38,8 +38,8 @@ fn main() {
     input_permit: exec.any_input(),
   }
 
-  io.save("maya.json", account)
-  :started(child) = exec.start("{program} maya.json", options) else panic("it didn't start")
+  io.save("account.json", account)
+  :started(child) = exec.start("{program} account.json", options) else panic("it didn't start")
   terminal = Exec.stream(child, :input) else panic("it has no terminal")
   var screen = tui.Pane.new(80, 24, 0)
   wait_for(terminal, edit screen, "Earliest later week: Mon 1 Feb")
@@ -53,5 +53,5 @@ fn main() {
   // Read to the end, since it can't end while the terminal's buffer is full.
   while tasks.limit_waits(10s, () => terminal.next()) is not none {}
   if not exec.wait_for_end(child) is :exited(0) { panic("it didn't end cleanly") }
-  if not io.read_text("maya.json").contains(`"first":"2100-02-01"`) { panic("it wasn't saved") }
+  if not io.read_text("account.json").contains(`"first":"2100-02-01"`) { panic("it wasn't saved") }
 }
