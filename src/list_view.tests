@@ -7,6 +7,7 @@ import ./helpers {
 }
 import ./hours { Amount, Hours }
 import ./leave { Leave, date_of }
+import ./random_accounts { random_halves }
 import ./screen_driver { Screen, chosen, down, escape, pasted, rows, up }
 import ./store { Store }
 
@@ -538,21 +539,13 @@ test "a request can have hours that are paid for, and others that have passed" {
   expect refused_postponement(account, "2027-02-19").contains("because 8 h are before")
 }
 
-// Leave of up to nine days around Presidents' Day, with any half days.
-fn random_february_leave(edit rng: random.Rng) -> Leave {
-  first = day("2027-02-10") + rng.below(8)
-  last = first + rng.below(9)
-  starts_at_midday = rng.below(2) == 0
-  ends_at_midday = rng.below(2) == 0 and not (first == last and starts_at_midday)
-  Leave { first, last, starts_at_midday, ends_at_midday }
-}
-
 // The harm that must never happen: she removes hours that are behind her, and isn't told what
 // becomes of them. Today and her balance's date fall before, in and after the request, in any
 // order.
 test "x accounts for every working hour before today or her balance's date" {
   var rng = random.new(u64(each(0..200)))
-  request = random_february_leave(edit rng)
+  first = day("2027-02-10") + rng.below(8)  // So the request often has Presidents' Day.
+  request = random_halves(edit rng, first, first + rng.below(9), one_in: 2)
   (as_of, today) = (request.first - 2 + rng.below(12), request.first - 2 + rng.below(12))
   account = Account { ..account_with(0, 40), as_of, waiting: [request] }
 
