@@ -1,4 +1,9 @@
+import random
+import time { Date }
 import ./helpers { account_with, day, days }
+import ./model { expiry, is_granted, live_through }
+import ./quote { Quote }
+import ./random_accounts { random_account, random_halves, with_some_waiting }
 
 fn back_on(date: Str, half: Half, hours: Hours) -> Comeback {
   Comeback { start: HalfDay { day: day(date), half }, hours }
@@ -54,4 +59,36 @@ test "a break on the calendar's last afternoon doesn't take its morning" {
   account.schedule.week[4].afternoon = 3
   request = Leave { ..days("9999-12-31", "9999-12-31"), starts_at_midday: true }
   expect Comeback.new(account, request) == Comeback { start: none, hours: 17 }
+}
+
+pub fn expect_same_comeback(account: Account, request: Leave) {
+  outcome = live_through(account, request)
+  comeback = Quote.new(account, account.as_of, request).comeback
+  expect (comeback is not none) == is_granted(account, request)
+  if comeback is some(back) {
+    expect back.start.map(start => 2 * start.day + Int(start.half)) == outcome.back_in
+    expect back.hours == outcome.back_to
+  }
+}
+
+// Breaks end close to an expiry, a new year or another 1st, with approved leave close behind.
+test "the balance that she comes back to agrees with the model" (seed: u64) {
+  var rng = random.new(seed)
+  var account = random_account(edit rng)
+  account.opening.current += 60
+  year = Date.from_day_number(account.as_of).year + rng.below(2)
+  turn = match rng.below(3) {
+    0 => expiry(account.policy, year)
+    1 => Date.of(year, 1, 1) else panic("that's a date")
+    else => Date.of(year, 1 + rng.below(12), 1) else panic("that's a date")
+  }
+
+  last = max(turn.day_number() + 1 - rng.below(5), account.as_of + 3)
+  request = Leave { first: last - 1 - rng.below(3), last, ends_at_midday: rng.below(2) == 0 }
+  for _ in 0..rng.below(3) {
+    first = last + rng.below(4)
+    account.approved.push(random_halves(edit rng, first, first + rng.below(3)))
+  }
+
+  expect_same_comeback(with_some_waiting(edit rng, account), request)
 }

@@ -1,4 +1,6 @@
 import ./helpers { account_with, day, days }
+import ./model { is_granted, reason_to_refuse }
+import ./random_accounts { Plans, random_plans }
 
 fn on_6_january(account: Account, request: Leave) -> Refusal? {
   refusal(account, request, day("2027-01-06"))
@@ -86,6 +88,35 @@ test "a request can't begin before today, or before her balance is known" {
     == :too_early(day("2027-01-01"))
 }
 
+test "an approved vacation is named before a waiting request, and then the first in her file" {
+  (early, middle, late) = (
+    days("2027-03-01", "2027-03-03"),
+    days("2027-03-02", "2027-03-03"),
+    days("2027-03-03", "2027-03-03"),
+  )
+
+  var account = Account { ..account_with(0, 0, [late]), waiting: [middle, early] }
+  (week, january) = (days("2027-03-01", "2027-03-05"), days("2027-01-11", "2027-01-11"))
+  account.opening.current = 8
+  expect on_6_january(account, week) == :overlaps(late)
+  expect on_6_january(account, january) == :uncovers(late, late.first)
+
+  account.approved = []
+  expect on_6_january(account, week) == :overlaps(middle)
+  expect on_6_january(account, january) == :uncovers(middle, late.first)
+}
+
+test "a waiting request goes on counting after its dates have passed" {
+  account = Account { ..account_with(0, 15), waiting: [days("2027-01-04", "2027-01-04")] }
+  expect on_6_january(account, days("2027-01-11", "2027-01-11")) == :runs_out(day("2027-01-11"))
+}
+
+test "the reason for a refusal agrees with the model" (seed: u64, days_on: i8) {
+  (account, request) = random_plans(each(Plans.all), seed)
+  today = account.as_of + days_on
+  expect refusal(account, request, today) == reason_to_refuse(account, request, today)
+}
+
 fn wait(account: Account, request: Leave) -> u16? {
   weeks_to_wait(account, request, day("2027-01-06"))
 }
@@ -121,25 +152,16 @@ test "the search stops at the end of the calendar" {
   expect wait(account, days("9999-12-06", "9999-12-06")) is none
 }
 
-test "an approved vacation is named before a waiting request, and then the first in her file" {
-  (early, middle, late) = (
-    days("2027-03-01", "2027-03-03"),
-    days("2027-03-02", "2027-03-03"),
-    days("2027-03-03", "2027-03-03"),
-  )
+test "the later week is the first that the model grants" {
+  (account, request) = random_plans(each(Plans.all), u64(each(0..60)))
+  var expected: Int? = none
+  for weeks in 1..=260 {
+    moved = Leave { ..request, first: request.first + 7 * weeks, last: request.last + 7 * weeks }
+    if is_granted(account, moved) {
+      expected = weeks
+      break
+    }
+  }
 
-  var account = Account { ..account_with(0, 0, [late]), waiting: [middle, early] }
-  (week, january) = (days("2027-03-01", "2027-03-05"), days("2027-01-11", "2027-01-11"))
-  account.opening.current = 8
-  expect on_6_january(account, week) == :overlaps(late)
-  expect on_6_january(account, january) == :uncovers(late, late.first)
-
-  account.approved = []
-  expect on_6_january(account, week) == :overlaps(middle)
-  expect on_6_january(account, january) == :uncovers(middle, late.first)
-}
-
-test "a waiting request goes on counting after its dates have passed" {
-  account = Account { ..account_with(0, 15), waiting: [days("2027-01-04", "2027-01-04")] }
-  expect on_6_january(account, days("2027-01-11", "2027-01-11")) == :runs_out(day("2027-01-11"))
+  expect weeks_to_wait(account, request, account.as_of).map(weeks => Int(weeks)) == expected
 }

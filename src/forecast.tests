@@ -1,4 +1,9 @@
+import time { Date }
+import ./comeback { expect_same_comeback }
+import ./decision
 import ./helpers { account_with, days }
+import ./model { is_granted, last_planned_day, live_through }
+import ./random_accounts { Plans, random_plans }
 
 test "each month shows what was earned, taken and lost" {
   account = account_with(30, 65, [days("2027-02-16", "2027-02-16")])
@@ -51,4 +56,25 @@ test "a half day that's both approved and waiting is charged once, as approved" 
 
   january = Forecast.new(account, days("2027-03-01", "2027-03-01")).months[0]
   expect (january.approved, january.waiting, january.closing.total()) == (12, 12, 16)
+}
+
+test "prices, decisions and forecasts agree with the model" (seed: u64) {
+  (account, request) = random_plans(each(Plans.all), seed)
+  a_year_on = max(request.last, last_planned_day(account)) + 365
+  month_after = Date.from_day_number(a_year_on).year_month().last_day().day_number() + 1
+  outcome = live_through(account, request, until: month_after)
+  forecast = Forecast.new(account, request)
+  expect account.schedule.price(request) == outcome.requested
+  expect (decision.refusal(account, request, account.as_of) is none) == is_granted(account, request)
+  expect forecast.short() == outcome.short
+  expect forecast.carryover_used == outcome.from_carryover
+  expect forecast.months == outcome.months
+  expect_same_comeback(account, request)
+
+  // Every month's row adds up.
+  var total = account.opening.total()
+  for row in forecast.months {
+    total += row.earned - row.approved - row.waiting - row.requested + row.short - row.expired
+    expect row.closing.total() == total
+  }
 }

@@ -6,8 +6,9 @@ import ./helpers {
   FakeStore, account_with, day, days, example_account, short_in_january, with_february_waiting,
 }
 import ./hours { Amount, Hours }
-import ./leave { Leave, date_of }
-import ./random_accounts { random_halves }
+import ./leave { Leave, Status, date_of }
+import ./model { has_half, live_through }
+import ./random_accounts { Plans, random_halves, random_plans }
 import ./screen_driver { Screen, chosen, down, escape, pasted, rows, up }
 import ./store { Store }
 
@@ -68,6 +69,31 @@ test "of two leaves that share a day, only one that goes unpaid is short" {
     ">Mon 11 Jan 2027 until midday 4 h waiting",
     "Mon 11 Jan 2027 from midday 4 h approved short",
   ]
+}
+
+test "her list agrees with the model" (seed: u64) {
+  (planned, request) = random_plans(each(Plans.all), seed)
+
+  // Once it's waiting too, the request often leaves something short.
+  account = Account { ..planned, waiting: planned.waiting + [request] }
+  unpaid = live_through(account, none).unpaid_vacation_halves
+  var expected = List<Booking>()
+  for status in Status.all {
+    for at, leave in if status is :approved { account.approved } else { account.waiting } {
+      alone = Account { ..account, as_of: leave.first, opening: Balance {} }
+      price = live_through(alone, leave).requested
+      is_short = unpaid.any(half => has_half(leave, half))
+      expected.push(Booking { leave, status, at, price, is_short })
+    }
+  }
+
+  expect bookings.all(account) == expected.sorted_by(row => {
+    (
+      2 * row.leave.first + (if row.leave.starts_at_midday { 1 } else { 0 }),
+      Int(row.status),
+      row.at,
+    )
+  })
 }
 
 test "the widest row fits 80 columns, beside a scrollbar" {

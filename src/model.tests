@@ -1,18 +1,17 @@
 // Compares the rules with a plain model that shares none of their code. The model keeps each grant
 // of hours by itself, with the date on which it expires, and always draws on the soonest.
-import random
 import time { Date }
 import ./account { Account }
 import ./balance { Balance, Policy }
-import ./bookings { Booking }
+import ./bookings
 import ./decision { Refusal }
-import ./forecast { Forecast, Month }
+import ./forecast { Month }
 import ./form { Form }
 import ./helpers { FakeStore }
 import ./hours { Hours }
-import ./leave { Day, Leave, Status, last_calendar_day }
+import ./leave { Day, Leave, last_calendar_day }
 import ./quote { Quote }
-import ./random_accounts { Plans, random_account, random_halves, random_plans, with_some_waiting }
+import ./random_accounts { random_plans }
 import ./schedule { Workday }
 import ./store { Store }
 import ./wording
@@ -38,13 +37,13 @@ pub fn expiry(policy: Policy, year: Int) -> Date {
   Date.of(year, policy.expiry_month, day) else panic("that's a date")
 }
 
-fn has_half(leave: Leave, half: Int) -> Bool {
+pub fn has_half(leave: Leave, half: Int) -> Bool {
   first = 2 * leave.first + if leave.starts_at_midday { 1 } else { 0 }
   last = 2 * leave.last + if leave.ends_at_midday { 0 } else { 1 }
   first <= half <= last
 }
 
-fn last_planned_day(account: Account) -> Int {
+pub fn last_planned_day(account: Account) -> Int {
   (account.approved + account.waiting).map(vacation => vacation.last).max() else 0
 }
 
@@ -161,7 +160,7 @@ fn hours_before(account: Account, leave: Leave, end: Int) -> Hours {
   live_through(Account { ..account, as_of: leave.first, opening: Balance {} }, part).requested
 }
 
-fn is_granted(account: Account, request: Leave) -> Bool {
+pub fn is_granted(account: Account, request: Leave) -> Bool {
   outcome = live_through(account, request)
   outcome.short == 0 and outcome.requested > 0 and not outcome.is_booked_twice
 }
@@ -191,105 +190,6 @@ pub fn reason_to_refuse(account: Account, request: Leave, today: Day) -> Refusal
 
   if outcome.requested_halves.any(half => half / 2 == short / 2) { return :runs_out(short / 2) }
   :uncovers(vacation_with(account, short), short / 2)
-}
-
-fn expect_same_comeback(account: Account, request: Leave) {
-  outcome = live_through(account, request)
-  comeback = Quote.new(account, account.as_of, request).comeback
-  expect (comeback is not none) == is_granted(account, request)
-  if comeback is some(back) {
-    expect back.start.map(start => 2 * start.day + Int(start.half)) == outcome.back_in
-    expect back.hours == outcome.back_to
-  }
-}
-
-test "prices, decisions and forecasts agree with the model" (seed: u64) {
-  (account, request) = random_plans(each(Plans.all), seed)
-  a_year_on = max(request.last, last_planned_day(account)) + 365
-  month_after = Date.from_day_number(a_year_on).year_month().last_day().day_number() + 1
-  outcome = live_through(account, request, until: month_after)
-  forecast = Forecast.new(account, request)
-  expect account.schedule.price(request) == outcome.requested
-  expect (decision.refusal(account, request, account.as_of) is none) == is_granted(account, request)
-  expect forecast.short() == outcome.short
-  expect forecast.carryover_used == outcome.from_carryover
-  expect forecast.months == outcome.months
-  expect_same_comeback(account, request)
-
-  // Every month's row adds up.
-  var total = account.opening.total()
-  for row in forecast.months {
-    total += row.earned - row.approved - row.waiting - row.requested + row.short - row.expired
-    expect row.closing.total() == total
-  }
-}
-
-test "the reason for a refusal agrees with the model" (seed: u64, days_on: i8) {
-  (account, request) = random_plans(each(Plans.all), seed)
-  today = account.as_of + days_on
-  expect decision.refusal(account, request, today) == reason_to_refuse(account, request, today)
-}
-
-// Breaks end close to an expiry, a new year or another 1st, with approved leave close behind.
-test "the balance that she comes back to agrees with the model" (seed: u64) {
-  var rng = random.new(seed)
-  var account = random_account(edit rng)
-  account.opening.current += 60
-  year = Date.from_day_number(account.as_of).year + rng.below(2)
-  turn = match rng.below(3) {
-    0 => expiry(account.policy, year)
-    1 => Date.of(year, 1, 1) else panic("that's a date")
-    else => Date.of(year, 1 + rng.below(12), 1) else panic("that's a date")
-  }
-
-  last = max(turn.day_number() + 1 - rng.below(5), account.as_of + 3)
-  request = Leave { first: last - 1 - rng.below(3), last, ends_at_midday: rng.below(2) == 0 }
-  for _ in 0..rng.below(3) {
-    first = last + rng.below(4)
-    account.approved.push(random_halves(edit rng, first, first + rng.below(3)))
-  }
-
-  expect_same_comeback(with_some_waiting(edit rng, account), request)
-}
-
-test "her list agrees with the model" (seed: u64) {
-  (planned, request) = random_plans(each(Plans.all), seed)
-
-  // Once it's waiting too, the request often leaves something short.
-  account = Account { ..planned, waiting: planned.waiting + [request] }
-  unpaid = live_through(account, none).unpaid_vacation_halves
-  var expected = List<Booking>()
-  for status in Status.all {
-    for at, leave in if status is :approved { account.approved } else { account.waiting } {
-      alone = Account { ..account, as_of: leave.first, opening: Balance {} }
-      price = live_through(alone, leave).requested
-      is_short = unpaid.any(half => has_half(leave, half))
-      expected.push(Booking { leave, status, at, price, is_short })
-    }
-  }
-
-  expect bookings.all(account) == expected.sorted_by(row => {
-    (
-      2 * row.leave.first + (if row.leave.starts_at_midday { 1 } else { 0 }),
-      Int(row.status),
-      row.at,
-    )
-  })
-}
-
-test "the later week is the first that the model grants" {
-  (account, request) = random_plans(each(Plans.all), u64(each(0..60)))
-  var expected: Int? = none
-  for weeks in 1..=260 {
-    moved = Leave { ..request, first: request.first + 7 * weeks, last: request.last + 7 * weeks }
-    if is_granted(account, moved) {
-      expected = weeks
-      break
-    }
-  }
-
-  expect decision.weeks_to_wait(account, request, account.as_of).map(weeks => Int(weeks))
-    == expected
 }
 
 fn with_waiting_chosen(account: Account, today: Day, at: Int) -> Form {
