@@ -50,14 +50,33 @@ pub const example_json: [u8] = embed "../examples/maya.json"
 
 pub fn example_account() -> Account { account_file.parse(example_json) }
 
-// The same, with a request for 16 to 18 February waiting.
-pub fn with_february_waiting() -> Account {
-  Account { ..example_account(), waiting: [days("2027-02-16", "2027-02-18")] }
+pub fn with_waiting(take waiting: List<Leave>) -> Account {
+  Account { ..example_account(), waiting }
 }
+
+pub fn with_february_waiting() -> Account { with_waiting([days("2027-02-16", "2027-02-18")]) }
 
 // The example account with just one vacation, which is 6 hours short on 11 January.
 pub fn short_in_january() -> Account {
   Account { ..example_account(), approved: [days("2027-01-04", "2027-01-11")] }
+}
+
+// The example account with this balance, no carryover, nothing approved and one waiting request.
+pub fn with_balance(hours: Amount, as_of: Str, request: Leave) -> Account {
+  Account {
+    ..with_waiting([request]),
+    as_of: day(as_of),
+    opening: Balance { current: hours },
+    approved: [],
+  }
+}
+
+// She's at the cap, and only earns in February and March if she takes leave in January.
+pub fn at_the_cap() -> Account {
+  var account = account_with(40, 0, [days("2027-04-05", "2027-04-07")])
+  account.policy.cap = 40
+  account.waiting.push(days("2027-01-11", "2027-01-15"))
+  account
 }
 
 // The file for `account_with(24, 10)`, with a vacation from midday on 24 May to 28 May.

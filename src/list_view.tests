@@ -3,18 +3,18 @@ import ./account { Account }
 import ./balance { Balance }
 import ./change { Change }
 import ./helpers {
-  FakeStore, account_with, day, days, example_account, short_in_january, with_february_waiting,
+  FakeStore, account_with, at_the_cap, day, days, example_account, short_in_january, with_balance,
+  with_february_waiting, with_waiting,
 }
-import ./hours { Amount, Hours }
+import ./hours { Hours }
 import ./leave { Leave, Status, date_of }
 import ./model { has_half, live_through }
+import ./postpone { refused_postponement }
 import ./random_accounts { Plans, random_halves, random_plans }
-import ./screen_driver { Screen, chosen, down, escape, pasted, rows, up }
+import ./screen_driver { Screen, chosen, down, escape, march, pasted, rows, up }
 import ./store { Store }
 
 with Store = FakeStore {}
-
-const march = "2027-03-02\r2027-03-04\r"
 
 test "v lists her leave, earliest first, and Esc goes back" {
   var screen = Screen.new(with_february_waiting())
@@ -220,14 +220,6 @@ test "a waiting request that's over still takes its hours, and can be approved o
   expect Store.changes == [change]
 }
 
-// She's at the cap, and only earns in February and March if she takes leave in January.
-fn at_the_cap() -> Account {
-  var account = account_with(40, 0, [days("2027-04-05", "2027-04-07")])
-  account.policy.cap = 40
-  account.waiting.push(days("2027-01-11", "2027-01-15"))
-  account
-}
-
 test "x warns of leave that would be left short, whatever dates are on the form" {
   var screen = Screen.new(at_the_cap())
   expect not screen.press("v").contains("short")
@@ -277,211 +269,6 @@ test "the forecast can be drawn after the months that it was scrolled to are gon
   var screen = Screen.new(account_with(0, 80, [days("2030-05-06", "2030-05-06")]))
   _ = screen.press("{"]".repeat(60)}vxy")
   expect screen.press(escape).contains("│Jan 2027")
-}
-
-fn with_waiting(take waiting: List<Leave>) -> Account { Account { ..example_account(), waiting } }
-
-// Presses p and y on the first waiting request, expects no change, and returns the screen.
-fn refused_postponement(account: Account, today: Str = "2027-01-06") -> Text {
-  var screen = Screen.new(account, today)
-  list = rows(screen.press("v"))
-  at = list.find_where(row => row.contains("waiting")) else panic("nothing is waiting")
-  shown = screen.press("{up.repeat(list.size)}{down.repeat(at)}py")
-  expect Store.changes.is_empty() and not screen.session.has_quit()
-  shown
-}
-
-test "p asks first, and only y postpones, whatever dates are on the form" {
-  var screen = Screen.new(with_february_waiting())
-  list = screen.press("{each("", march, "2027-02-23\r2027-02-25\r", "2027")}v{down}")
-  expect list.contains(
-    "Up/Down choose  p postpone  a approve  x remove or cancel  Esc back  q quit"
-  )
-
-  question = screen.press("p")
-  expect question.contains("Postpone this waiting request by a week?")
-  expect question.contains("│  Tue 16 Feb to Thu 18 Feb 2027  ")
-  expect question.contains("The new dates take 24 h, with 16 h from carryover:")
-  expect question.contains("│  Tue 23 Feb to Thu 25 Feb 2027  ")
-  expect not question.contains("paid for") and not question.contains("No holidays")
-  expect screen.press("p\r{down}ax") == question
-  expect screen.press(each("n", escape)) == list and Store.changes.is_empty()
-
-  _ = screen.press("py")
-  expect Store.changes == [:postpone(0, days("2027-02-23", "2027-02-25"))]
-  expect screen.letter() == [
-    "Time off request from Maya Okafor",
-    "Replaces:      Tue 16 Feb to Thu 18 Feb 2027",
-    "First day:     Tue 23 Feb 2027, whole day",
-    "Last day:      Thu 25 Feb 2027, whole day",
-    "Leave used:    24 h, with 16 h from carryover",
-    "Holidays:      None",
-    "Back at work:  Fri 26 Feb 2027, in the morning",
-    "Balance then:  16 h, as projected on Wed 6 Jan 2027",
-  ]
-}
-
-test "a postponed morning doesn't replace that day's afternoon" {
-  tuesday = days("2027-02-16", "2027-02-16")
-  afternoon = Leave { ..tuesday, starts_at_midday: true }
-  morning = Leave { ..tuesday, ends_at_midday: true }
-  var screen = Screen.new(with_waiting([afternoon, morning]))
-  _ = screen.press("v{down}py")
-  expect screen.letter()[1] == "Replaces:      Tue 16 Feb 2027, until midday"
-}
-
-// The harm that must never happen: her manager can't tell which request to drop. This tries every
-// stretch of the half days in three days.
-test "no two requests have the same Replaces line, and each reads as its question did" {
-  start = 2 * day("2027-02-16")
-  var seen = Set<Text>()
-  for first in start..start + 6 {
-    for last in first..start + 6 {
-      request = Leave {
-        first: first / 2,
-        last: last / 2,
-        starts_at_midday: first % 2 == 1,
-        ends_at_midday: last % 2 == 0,
-      }
-
-      var screen = Screen.new(Account { ..account_with(0, 40), waiting: [request] })
-      question = screen.press("vp")
-      _ = screen.press("y")
-      replaced: Text = screen.letter()[1].trim_prefix("Replaces:      ")
-      expect not seen.has(replaced) and question.contains("│  {replaced}  ")
-      seen.add(replaced)
-    }
-  }
-}
-
-test "p does nothing on an approved row, or in an empty list" {
-  var screen = Screen.new(example_account())
-  expect screen.press("v{down}py").contains("Only a waiting request can be postponed.")
-
-  var empty = Screen.new(account_with(0, 0))
-  list = empty.press("v")
-  expect empty.press("py") == list and Store.changes.is_empty()
-}
-
-test "a request can be postponed to today, and no earlier" {
-  expect refused_postponement(with_february_waiting(), "2027-02-24")
-    .contains("The earliest day that you can ask for is Wed 24 Feb 2027.")
-
-  var screen = Screen.new(with_february_waiting(), "2027-02-23")
-  _ = screen.press("v{up}py")
-  expect screen.letter()[4..] == [
-    "Leave used:    24 h, with 16 h from carryover",
-    "Holidays:      None",
-    "Back at work:  Fri 26 Feb 2027, in the morning",
-    "Balance then:  16 h, as projected on Tue 23 Feb 2027",
-  ]
-}
-
-test "a request that cost nothing can be postponed to her balance's date, and no earlier" {
-  var account = with_february_waiting()
-  for closed in day("2027-02-16")..=day("2027-02-18") {
-    account.schedule.holidays[closed] = "Closed"
-  }
-
-  expect refused_postponement(Account { ..account, as_of: day("2027-02-24") })
-    .contains("The earliest day that you can ask for is Wed 24 Feb 2027.")
-
-  as_of = day(each("2027-02-16", "2027-02-17", "2027-02-23"))
-  var screen = Screen.new(Account { ..account, as_of })
-  expect not screen.press("v{down}p").contains("paid for")
-  _ = screen.press("y")
-  expect screen.letter().has("Balance then:  14 h, as projected on Wed 6 Jan 2027")
-}
-
-test "a request can be postponed if it starts on her balance's date, and no earlier" {
-  (as_of, hours) = each(("2027-02-17", 8), ("2027-02-23", 24), ("2027-02-24", 24))
-  expect refused_postponement(Account { ..with_february_waiting(), as_of: day(as_of) })
-    .contains("because {hours} h are before your balance's date.")
-
-  var screen = Screen.new(Account { ..with_february_waiting(), as_of: day("2027-02-16") })
-  expect not screen.press("v{down}p").contains("paid for")
-  _ = screen.press("y")
-  expect screen.letter().has("Balance then:  14 h, as projected on Wed 6 Jan 2027")
-}
-
-// The example account with this balance, no carryover, nothing approved and one waiting request.
-fn with_balance(hours: Amount, as_of: Str, request: Leave) -> Account {
-  Account {
-    ..with_waiting([request]),
-    as_of: day(as_of),
-    opening: Balance { current: hours },
-    approved: [],
-  }
-}
-
-test "p refuses a request that her balance has paid for, whether or not she could pay again" {
-  hours: Amount = each(16, 60)
-  account = with_balance(hours, "2027-02-19", days("2027-02-16", "2027-02-18"))
-  screen = refused_postponement(account, each("2027-02-19", "2027-02-24"))
-  expect screen.contains("It can't be postponed, because 24 h are before your balance's date.")
-  expect screen.contains("They're taken as paid for.")
-  expect screen.contains("If you didn't go, check your balance, remove the request and ask again.")
-  expect not screen.contains("short") and not screen.contains("earliest day")
-}
-
-test "hours that are paid for are the reason even if the new dates are off the calendar" {
-  expect refused_postponement(with_balance(40, "9999-12-24", days("9999-12-23", "9999-12-27")))
-    .contains("because 8 h are before your balance's date.")
-}
-
-test "a holiday before her balance's date doesn't stop p, and gets no warning" {
-  account = with_balance(40, "2027-02-16", days("2027-02-15", "2027-02-17"))
-  var screen = Screen.new(account, "2027-02-16")
-  question = screen.press("vp")
-  expect question.contains("Postpone this") and not question.contains("paid for")
-  _ = screen.press("y")
-  expect screen.letter()[2..] == [
-    "First day:     Mon 22 Feb 2027, whole day",
-    "Last day:      Wed 24 Feb 2027, whole day",
-    "Leave used:    24 h",
-    "Holidays:      None",
-    "Back at work:  Thu 25 Feb 2027, in the morning",
-    "Balance then:  16 h, as projected on Tue 16 Feb 2027",
-  ]
-}
-
-test "p refuses dates that cost nothing, or are off the calendar" {
-  expect refused_postponement(with_waiting([days("2027-02-08", "2027-02-08")]))
-    .contains("You aren't due to work then")
-  expect refused_postponement(Account {
-    ..account_with(0, 40),
-    as_of: day("9999-12-01"),
-    waiting: [days("9999-12-24", "9999-12-25")],
-  }).contains("The calendar has only the years 0 to 9999.")
-}
-
-test "p refuses dates that overlap other leave" {
-  expect refused_postponement(with_waiting([days("2027-01-15", "2027-01-15")]))
-    .contains("It overlaps your approved vacation, Thu 21 Jan to Fri 22 Jan 2027.")
-
-  // Only the chosen entry gives up its hours.
-  long = days("2027-02-12", "2027-02-19")
-  expect refused_postponement(Account { ..account_with(0, 100), waiting: [long, long] })
-    .contains("It overlaps your waiting request, Fri 12 Feb to Fri 19 Feb 2027.")
-}
-
-// Carryover pays for the old dates, and has expired by the new ones.
-test "p refuses dates that aren't covered, or that would leave a vacation uncovered" {
-  request = days("2027-03-29", "2027-03-31")
-  uncovers = refused_postponement(with_waiting([request]))
-  expect uncovers.contains("It can't be postponed to Mon 5 Apr to Wed 7 Apr 2027.")
-  expect uncovers.contains("Your approved vacation, Mon 24 May to Wed 2 Jun 2027, needs the hours.")
-  expect uncovers.contains("It would run out on Thu 27 May 2027. Your plans would be 12 h short.")
-  expect refused_postponement(Account { ..account_with(100, 0), waiting: [request] })
-    .contains("You'd run out of leave on Tue 6 Apr 2027.")
-}
-
-test "p refuses if a vacation needs the room that the old dates make under the cap" {
-  account = Account { ..at_the_cap(), waiting: [days("2027-01-25", "2027-01-28")] }
-  screen = refused_postponement(account)
-  expect screen.contains("vacation, Mon 5 Apr to Wed 7 Apr 2027, wouldn't be covered.")
-  expect screen.contains("It would run out on Wed 7 Apr 2027, even if you removed this request.")
-  expect not screen.contains("short") and not screen.contains("No holidays")
 }
 
 test "p gives advice for a shortage that has passed" {

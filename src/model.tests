@@ -3,17 +3,14 @@
 import time { Date }
 import ./account { Account }
 import ./balance { Balance, Policy }
-import ./bookings
 import ./decision { Refusal }
 import ./forecast { Month }
-import ./form { Form }
-import ./helpers { FakeStore }
 import ./hours { Hours }
 import ./leave { Day, Leave, last_calendar_day }
+import ./postpone { with_waiting_chosen }
 import ./quote { Quote }
 import ./random_accounts { random_plans }
 import ./schedule { Workday }
-import ./store { Store }
 import ./wording
 
 type Grant { hours: Hours, expires: Date }
@@ -148,7 +145,7 @@ fn draw(edit grants: List<Grant>, hours: Hours) -> Hours {
 }
 
 // Returns the working hours that the leave takes before the day `end`.
-fn hours_before(account: Account, leave: Leave, end: Int) -> Hours {
+pub fn hours_before(account: Account, leave: Leave, end: Int) -> Hours {
   if end <= leave.first { return 0 }
 
   part = if end > leave.last {
@@ -190,66 +187,6 @@ pub fn reason_to_refuse(account: Account, request: Leave, today: Day) -> Refusal
 
   if outcome.requested_halves.any(half => half / 2 == short / 2) { return :runs_out(short / 2) }
   :uncovers(vacation_with(account, short), short / 2)
-}
-
-fn with_waiting_chosen(account: Account, today: Day, at: Int) -> Form {
-  var form = Form.new(account, today)
-  form.open_list()
-  row = bookings.all(account).find_where(listed => listed.status is :waiting and listed.at == at)
-  form.choose_row(row else panic("it's listed"))
-  form
-}
-
-test "a request is postponed just if the model grants its new dates" with Store = FakeStore {} {
-  for seed in u64(0)..400 {
-    (others, moved) = random_plans(if seed % 2 == 0 { :loose } else { :tight }, seed)
-    request = Leave { ..moved, first: moved.first - 7, last: moved.last - 7 }
-    at = Int(seed / 2) % (others.waiting.size + 1)
-    var account = copy others
-    account.waiting.insert(at, request)
-
-    today = moved.first + 1 - Int(seed % 11)
-    var form = with_waiting_chosen(account, today, at)
-    form.ask_to_postpone()
-    form.confirm()
-
-    is_paid_for = hours_before(account, request, account.as_of) > 0
-    expect form.notice.contains("taken as paid for") == is_paid_for
-
-    is_refused = is_paid_for or reason_to_refuse(others, moved, today) is not none
-    expect (form.stage is :listing(_)) == is_refused and form.notice.is_empty() != is_refused
-    :postponed(replaced, replacement) = form.stage else continue
-    expect replaced == request and replacement.request == moved
-    expect Store.changes.last() == :postpone(at, moved)
-
-    outcome = live_through(others, moved)
-    expect replacement.price == outcome.requested and replacement.comeback?.hours == outcome.back_to
-    expect replacement.forecast.carryover_used == outcome.from_carryover
-  }
-
-  expect 50 <= Store.changes.size <= 350  // So both answers are often tried.
-}
-
-// The harm that must never happen: she brings her balance up to date, postpones, and is left with
-// less than if she had asked for the new dates in the first place.
-test "a postponed request is paid for once, whatever her balance's date" with Store = FakeStore {} {
-  for seed in u64(0)..400 {
-    (others, moved) = random_plans(:loose, seed)
-    request = Leave { ..moved, first: moved.first - 7, last: moved.last - 7 }
-    if request.first < others.as_of { continue }
-
-    asked = Account { ..others, waiting: others.waiting + [request] }
-    updated = asked.project(none, asked.first_morning(), request.first + Int(seed % 8))
-    account = Account { ..asked, as_of: updated.day, opening: updated.balance }
-    var form = with_waiting_chosen(account, updated.day, others.waiting.size)
-    form.ask_to_postpone()
-    form.confirm()
-    if form.stage is :postponed(_, replacement) {
-      expect replacement.comeback?.hours == live_through(others, moved).back_to
-    }
-  }
-
-  expect Store.changes.size >= 20  // Refusing them all mustn't pass.
 }
 
 // The harms that must never happen: a day that's behind her blocks every request and she isn't told

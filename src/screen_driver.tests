@@ -16,6 +16,9 @@ pub const shift_tab = "\x1b[Z"
 pub const escape = "\x1b"
 pub const backspace = "\x7f"
 
+// Types a request that the example account covers, unless February is waiting.
+pub const march = "2027-03-02\r2027-03-04\r"
+
 // A terminal sends pasted text between these marks, and not as keys.
 pub fn pasted(text: Str) -> Text { "\x1b[200~{text}\x1b[201~" }
 

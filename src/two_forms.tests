@@ -1,28 +1,11 @@
 // These tests run the real main as two processes, which have one disk and a terminal each.
-import json
 import sim
-import extra/tui
-import server/scenarios { HostProcess, becomes_true, read_file, start_command, write_file }
+import server/scenarios { HostProcess, becomes_true, read_file, write_file }
 import ./account_file
 import ./helpers { days, example_json }
-import ./leave { Leave }
 import ./main
+import ./process_driver { open_form, press, shows, submit, waiting, write_example_with }
 import ./screen_driver { down }
-
-fn shows(form: HostProcess, text: Str) -> Bool {
-  var pane = tui.Pane.new(80, 24, 0)
-  _ = pane.push(form.terminal_output().bytes)
-  pane.frame(0).text().contains(text)
-}
-
-fn press(form: HostProcess, keys: Str, expected: Str) {
-  form.type_text(keys)
-  expect becomes_true(1s, () => shows(form, expected))
-}
-
-fn open_form() -> HostProcess {
-  start_command("maya.json --today 2027-01-06", has_terminal: true)
-}
 
 // Either request is covered by itself, but not with the other.
 fn review_both() -> (HostProcess, HostProcess) {
@@ -31,35 +14,6 @@ fn review_both() -> (HostProcess, HostProcess) {
   press(first, "2027-02-16\r2027-02-18\r\r", "Ready to submit")
   press(second, "2027-03-02\r2027-03-04\r\r", "Ready to submit")
   (first, second)
-}
-
-// Returns whether the request is printed. Otherwise the form has to say why not.
-fn submit(form: HostProcess, keys: Str = "\r") -> Bool {
-  form.type_text(keys)
-  expect becomes_true(
-    1m,
-    () => form.exit_code() == 0 or shows(form, "has changed, so open it again"),
-  )
-  form.terminal_output().contains("This request is saved")
-}
-
-fn waiting() -> List<Leave> {
-  account_file.parse(read_file("maya.json") else panic("it's gone")).waiting
-}
-
-test "a request is printed, and counts the next time that the form is opened" with scenarios {
-  scenarios.run(main.main, autostart: false, () => {
-    write_file("maya.json", example_json)
-    form = open_form()
-    press(form, "2027-02-16\r2027-02-18\r\r", "Ready to submit")
-    expect submit(form) and waiting() == [days("2027-02-16", "2027-02-18")]
-    expect form.terminal_output().contains("Leave used:    24 h, with 16 h from carryover")
-
-    var others = json.parse(read_file("maya.json") else panic("it's gone")).tree()
-    _ = others.remove("waiting")
-    expect others == json.parse(example_json).tree()
-    press(open_form(), "2027-03-02\r2027-03-04\r", "Your plans would be 20 h short.")
-  })
 }
 
 test "the second of two forms is told that the file has changed" with scenarios {
@@ -91,82 +45,6 @@ test "if two forms submit at once, just one request is saved and printed" with s
       } else {
         [days("2027-03-02", "2027-03-04")]
       }
-  })
-}
-
-fn write_example_with(requests: [Leave]) {
-  var contents = copy example_json
-  for request in requests {
-    contents = account_file.edited(contents, :submit(request)).into_bytes()
-  }
-
-  write_file("maya.json", contents)
-}
-
-// Postpones the request in this row of her list, and returns the lines that are printed.
-fn postpone(row: Size) -> List<Text> {
-  form = open_form()
-  press(form, "v{down.repeat(row)}p", "Postpone this")
-  expect submit(form, "y")
-  output = form.terminal_output()
-  printed = output.cut_text("Time off request from Maya Okafor").1 else panic("it has no title")
-  printed.trim().lines().map(line => copy line)
-}
-
-test "a postponed request is printed, and its old dates are free the next time" with scenarios {
-  scenarios.run(main.main, autostart: false, () => {
-    write_example_with([days("2027-02-16", "2027-02-18")])
-    expect postpone(row: 1) == [
-      "Replaces:      Tue 16 Feb to Thu 18 Feb 2027",
-      "First day:     Tue 23 Feb 2027, whole day",
-      "Last day:      Thu 25 Feb 2027, whole day",
-      "Leave used:    24 h, with 16 h from carryover",
-      "Holidays:      None",
-      "Back at work:  Fri 26 Feb 2027, in the morning",
-      "Balance then:  16 h, as projected on Wed 6 Jan 2027",
-      "",
-      "This request is saved in your file as waiting.",
-    ]
-    expect waiting() == [days("2027-02-23", "2027-02-25")]
-
-    form = open_form()
-    press(form, "2027-02-16\r2027-02-16\rh", "It takes 4 h")
-    expect shows(form, "You'd come back to 36 h on Tue 16 Feb 2027, in the afternoon.")
-  })
-}
-
-test "a postponed request is priced again" with scenarios {
-  scenarios.run(main.main, autostart: false, () => {
-    write_example_with([days("2027-08-30", "2027-09-03")])
-    expect postpone(row: 2)[3..7] == [
-      "Leave used:    28 h",
-      "Holidays:      Labor Day",
-      "Back at work:  Mon 13 Sep 2027, in the morning",
-      "Balance then:  14 h, as projected on Wed 6 Jan 2027",
-    ]
-    expect waiting() == [days("2027-09-06", "2027-09-10")]
-  })
-}
-
-fn midday_to_midday(first: Str, last: Str) -> Leave {
-  Leave { ..days(first, last), starts_at_midday: true, ends_at_midday: true }
-}
-
-test "a postponed request keeps its half days and its place, and can overlap itself"
-    with scenarios {
-  scenarios.run(main.main, autostart: false, () => {
-    friday = days("2027-02-12", "2027-02-12")
-    write_example_with([midday_to_midday("2027-10-06", "2027-10-14"), friday])
-    expect postpone(row: 3)[..7] == [
-      "Replaces:      Wed 6 Oct to Thu 14 Oct 2027, midday to midday",
-      "First day:     Wed 13 Oct 2027, afternoon only",
-      "Last day:      Thu 21 Oct 2027, morning only",
-      "Leave used:    44 h",
-      "Holidays:      None",
-      "Back at work:  Thu 21 Oct 2027, in the afternoon",
-      "Balance then:  8 h, as projected on Wed 6 Jan 2027",
-    ]
-    expect waiting() == [midday_to_midday("2027-10-13", "2027-10-21"), friday]
   })
 }
 

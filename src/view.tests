@@ -1,11 +1,11 @@
 import random
 import ./account { Account }
 import ./balance { Balance, Policy }
-import ./hours { Hours }
 import ./helpers {
   FakeStore, account_with, day, days, example_account, short_in_january, with_february_waiting,
   with_may_vacation,
 }
+import ./hours { Hours }
 import ./leave { Leave, date_of }
 import ./schedule { Schedule }
 import ./screen_driver {
@@ -431,12 +431,6 @@ test "the forecast scrolls, and stops at each end" {
   expect forecast_row(screen_after(["]"]), "Jan 2027") is none
   expect forecast_row(screen_after(["][["]), "Jan 2027") is not none
   expect forecast_row(screen_after(["]".repeat(40)]), "May 2028") is not none
-}
-
-test "Enter shows a covered request, whose dates can't change until she goes back" {
-  expect screen_after(["\r"]).contains("These dates can't be requested.")
-  expect screen_after(["w\r", down]).contains("First day:     Mon 15 Feb 2027, whole day")
-  expect not screen_after(["w\r", escape]).contains("Ready to submit")
 }
 
 test "a request that isn't saved stays under review, with the reason" {
