@@ -56,11 +56,6 @@ pub fn with_waiting(take waiting: List<Leave>) -> Account {
 
 pub fn with_february_waiting() -> Account { with_waiting([days("2027-02-16", "2027-02-18")]) }
 
-// The example account with just one vacation, which is 6 hours short on 11 January.
-pub fn short_in_january() -> Account {
-  Account { ..example_account(), approved: [days("2027-01-04", "2027-01-11")] }
-}
-
 // The example account with this balance, no carryover, nothing approved and one waiting request.
 pub fn with_balance(hours: Amount, as_of: Str, request: Leave) -> Account {
   Account {

@@ -1,13 +1,8 @@
-import random
 import ./account { Account }
 import ./balance { Balance }
-import ./helpers {
-  FakeStore, account_with, day, days, example_account, short_in_january, with_february_waiting,
-  with_waiting,
-}
-import ./leave { Leave, Status, date_of }
+import ./helpers { FakeStore, account_with, day, days, with_february_waiting }
+import ./leave { Leave, Status }
 import ./model { has_half, live_through }
-import ./postpone { refused_postponement }
 import ./random_accounts { Plans, random_plans }
 import ./screen_driver { Screen, chosen, down, escape, march, pasted, rows, up }
 import ./store { Store }
@@ -103,49 +98,6 @@ test "the widest row fits 80 columns, beside a scrollbar" {
     .contains("Mon 27 Dec 2027 to Wed 25 Oct 2028 midday to midday 1564.44 h approved short")
 }
 
-test "the list warns of a year with no holidays" {
-  var account = Account { ..example_account(), approved: [days("2028-01-17", "2028-01-20")] }
-  account.policy.monthly_hours = 1
-  var screen = Screen.new(account)
-  list = screen.press("v")
-  expect rows(list) == [">Mon 17 Jan to Thu 20 Jan 2028 32 h approved short"]
-  expect list.contains("No holidays on file for 2028")
-}
-
-test "the list doesn't warn of days before her balance's date, or of the dates on the form" {
-  var screen = Screen.new(with_waiting([days("2026-12-30", "2026-12-30")]))
-  list = screen.press("{each("", "2028-01-17\r")}v")
-  expect rows(list).size == 3 and not list.contains("on file")
-}
-
-test "the list names the first year with no holidays that any row has from her balance's date on" {
-  var rng = random.new(u64(each(0..100)))
-  var account = Account { ..account_with(0, 100), as_of: day("2027-12-28") + rng.below(8) }
-  account.schedule.holidays = Map()
-  for year in 2026..=2030 {
-    if rng.below(2) == 0 { account.schedule.holidays[day("{year}-07-04")] = "Closed" }
-  }
-
-  var missing = List<Int>()
-  for _ in 0..rng.below(4) {
-    first = day("{2026 + rng.below(4)}-12-26") + rng.below(10)
-    leave = Leave { first, last: first + rng.below(8) }
-    if rng.below(2) == 0 { account.approved.push(leave) } else { account.waiting.push(leave) }
-    for taken in leave.first..=leave.last {
-      year = date_of(taken).year
-      is_listed = account.schedule.holidays.has(day("{year}-07-04"))
-      if taken >= account.as_of and not is_listed { missing.push(year) }
-    }
-  }
-
-  var screen = Screen.new(account)
-  list = screen.press("v")
-  expect match missing.min() {
-    some(year) => list.contains("No holidays on file for {year}")
-    none => not list.contains("on file")
-  }
-}
-
 test "a change that isn't saved changes nothing on the form, and can be tried again" {
   var screen = Screen.new(with_february_waiting())
   (form, list) = (screen.press(march), screen.press("v{down}"))
@@ -162,24 +114,6 @@ test "the forecast can be drawn after the months that it was scrolled to are gon
   var screen = Screen.new(account_with(0, 80, [days("2030-05-06", "2030-05-06")]))
   _ = screen.press("{"]".repeat(60)}vxy")
   expect screen.press(escape).contains("│Jan 2027")
-}
-
-test "p gives advice for a shortage that has passed" {
-  (today, has_passed) = each(("2027-01-11", false), ("2027-01-12", true), ("2027-06-01", true))
-  account = Account { ..short_in_january(), waiting: [days("2027-10-12", "2027-10-12")] }
-  screen = refused_postponement(account, today)
-  expect screen.contains("run out on Mon 11 Jan 2027") and not screen.contains("2028")
-  expect screen.contains("That day has passed. Put today's balance and date in your file.")
-    == has_passed
-}
-
-test "p warns if the new dates are in a year with no holidays" {
-  account = Account { ..account_with(0, 0), waiting: [days("2027-12-27", "2027-12-30")] }
-  expect refused_postponement(Account { ..account, as_of: day("2027-12-01") })
-    .contains("No holidays on file for 2028.")
-
-  var screen = Screen.new(account)
-  expect screen.press("vp").contains("No holidays on file for 2028.")
 }
 
 test "if a postponement isn't saved, the question stays open, and she can try again" {

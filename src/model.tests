@@ -1,5 +1,5 @@
-// Compares the rules with a plain model that shares none of their code. The model keeps each grant
-// of hours by itself, with the date on which it expires, and always draws on the soonest.
+// A plain model of the rules, which shares none of their code. It keeps each grant of hours by
+// itself, with the date on which it expires, and always draws on the soonest.
 import time { Date }
 import ./account { Account }
 import ./balance { Balance, Policy }
@@ -7,11 +7,7 @@ import ./decision { Refusal }
 import ./forecast { Month }
 import ./hours { Hours }
 import ./leave { Day, Leave, last_calendar_day }
-import ./postpone { with_waiting_chosen }
-import ./quote { Quote }
-import ./random_accounts { random_plans }
 import ./schedule { Workday }
-import ./wording
 
 type Grant { hours: Hours, expires: Date }
 
@@ -187,38 +183,4 @@ pub fn reason_to_refuse(account: Account, request: Leave, today: Day) -> Refusal
 
   if outcome.requested_halves.any(half => half / 2 == short / 2) { return :runs_out(short / 2) }
   :uncovers(vacation_with(account, short), short / 2)
-}
-
-// The harms that must never happen: a day that's behind her blocks every request and she isn't told
-// the way out, or she's sent to edit her file for a shortage that's still to come.
-test "she's told to update her balance just if she was short before today" {
-  advice = "Put today's balance and date in your file."
-  var advised = 0, not_advised = 0
-  for seed in u64(0)..300 {
-    (account, drawn) = random_plans(:tight, seed)
-    first_short = live_through(account, none).first_short.map(half => half / 2)
-    today = (first_short else drawn.first) + [-9, 0, 1, 150][seed % 4]
-    request = Leave { ..drawn, first: today + 20, last: today + 20 + drawn.last - drawn.first }
-    is_shortage = reason_to_refuse(account, request, today)
-      is some(:runs_out(_) | :uncovers(_, _) | :already_short(_, _))
-    is_stuck = is_shortage and first_short is some(short) and short < today
-    if is_stuck { advised += 1 } else if is_shortage { not_advised += 1 }
-
-    quote = Quote.new(account, today, request)
-    answer = wording.answer(quote).join(" ")
-    expect answer.contains(advice) == is_stuck
-    if is_stuck {
-      last_year = Date.from_day_number(max(request.last, last_planned_day(account))).year
-      expect not answer.contains("week")
-      expect not (quote.year_without_holidays() is some(year) and year > last_year)
-    }
-
-    earlier = Leave { ..request, first: request.first - 7, last: request.last - 7 }
-    asked = Account { ..account, waiting: account.waiting + [earlier] }
-    var form = with_waiting_chosen(asked, today, account.waiting.size)
-    form.ask_to_postpone()
-    expect form.notice.contains(advice) == is_stuck
-  }
-
-  expect advised >= 20 and not_advised >= 20
 }

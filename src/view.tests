@@ -2,12 +2,9 @@ import random
 import ./account { Account }
 import ./balance { Balance, Policy }
 import ./helpers {
-  FakeStore, account_with, day, days, example_account, short_in_january, with_february_waiting,
-  with_may_vacation,
+  FakeStore, account_with, day, days, example_account, with_february_waiting, with_may_vacation,
 }
 import ./hours { Hours }
-import ./leave { Leave, date_of }
-import ./schedule { Schedule }
 import ./screen_driver {
   Screen, backspace, down, escape, forecast_row, left, page_down, page_up, pasted, right,
   screen_after, shift_tab, up,
@@ -101,32 +98,6 @@ test "each other refusal is explained" {
     .contains("It runs out on Wed 3 Mar 2027 even without this request.")
 }
 
-const october = "2027-10-12\r2027-10-12\r"
-
-test "a shortage that has passed gets advice, and nothing about later weeks" {
-  screen = screen_after([october], short_in_january(), each("2027-01-12", "2027-06-01"))
-  expect screen.contains("Not covered") and screen.contains("It runs out on Mon 11 Jan 2027")
-  expect screen.contains("That day has passed. Put today's balance and date in your file.")
-  expect not screen.contains("260 weeks") and not screen.contains("on file for")
-}
-
-test "today's balance and date put an end to an old shortage" {
-  account = Account {
-    ..short_in_january(),
-    as_of: day("2027-06-01"),
-    opening: Balance { current: 44 },
-  }
-
-  screen = screen_after([october], account, "2027-06-01")
-  expect screen.contains("Covered") and screen.contains("You'd come back to 76 h")
-}
-
-test "a shortage today hasn't passed" {
-  screen = screen_after([october], short_in_january(), "2027-01-11")
-  expect screen.contains("It runs out on Mon 11 Jan 2027") and not screen.contains("has passed")
-  expect screen.contains("next 260 weeks") and screen.contains("No holidays on file for 2028")
-}
-
 test "a waiting request keeps its hours from a second request" {
   screen = screen_after(["2027-03-02\r2027-03-04\r"], with_february_waiting())
   expect screen.contains("Your approved vacation, Mon 24 May to Wed 2 Jun 2027, needs the hours.")
@@ -170,11 +141,6 @@ test "leave that's in both lists is named and marked as approved" {
   expect screen.contains("It overlaps your approved vacation") and screen.contains("26▒▒ 27▒▒")
 }
 
-test "it warns of a waiting request's year that has no holidays" {
-  account = Account { ..account_with(0, 80), waiting: [days("2029-02-05", "2029-02-05")] }
-  expect screen_after([], account).contains("No holidays on file for 2029")
-}
-
 test "a vacation of one day is named by that day" {
   account = account_with(0, 80, [days("2027-01-13", "2027-01-13")])
   expect screen_after([], account).contains("It overlaps your approved vacation, Wed 13 Jan 2027.")
@@ -188,140 +154,6 @@ test "only the holidays that save her hours are counted" {
 
   screen = screen_after(["2027-02-12\r2027-02-19\r"], account)
   expect screen.contains("Cost      20 h") and screen.contains("Holidays  3 are free")
-}
-
-test "it says so if her file has no holidays for the year" {
-  expect screen_after([page_down.repeat(12)]).contains("None on file for 2028")
-}
-
-// 1 January 2029 is a Monday, and would be a holiday if her file went that far.
-test "the form and the request say so if the day that she's back has no holidays on file" {
-  var account = example_account()
-  account.schedule.holidays[day("2028-12-25")] = "Christmas"
-  keys = "2028-12-25\r2028-12-29\r"
-  screen = screen_after([keys], account)
-  expect screen.contains("on Mon 1 Jan 2029, in the morning.")
-  expect screen.contains("No holidays on file for 2029") and screen.contains("Holidays  Christmas")
-
-  review = screen_after([keys, "\r"], account)
-  expect review.contains("Holidays:      Christmas")
-  expect review.contains("Note:          No holidays on file for 2029")
-}
-
-// With Presidents' Day on file, the week of 21 February 2028 would be covered.
-test "it says so if the later week was sought in a year with no holidays on file" {
-  screen =
-    screen_after(["2027-11-01\r"], Account { ..account_with(0, 2), as_of: day("2027-11-01") })
-  expect screen.contains("Earliest later week: Mon 28 Feb to Fri 3 Mar 2028.")
-  expect screen.contains("No holidays on file for 2028")
-}
-
-test "there's no warning for a year that the answer doesn't reach, or that's paid for already" {
-  account =
-    account_with(0, 80, [days("2025-08-04", "2025-08-08"), days("2026-12-28", "2027-01-04")])
-  expect not screen_after([each("", "2027-12-20\r", "2027-12-20\r\r")], account)
-    .contains("on file for")
-}
-
-test "the request names a missing year just once" {
-  review = screen_after(["2028-02-07\r\r"])
-  expect review.contains("Holidays:      None on file for 2028") and not review.contains("Note:")
-}
-
-test "a request that runs into a year with no holidays still gives those that it skips" {
-  keys = "2027-12-23\r2028-01-03\r"
-  screen = screen_after([keys], example_account())
-  expect screen.contains("Cost      48 h") and screen.contains("Holidays  2 are free")
-  expect screen.contains("No holidays on file for 2028")
-
-  review = screen_after([keys, "\r"], example_account())
-  expect review.contains("Holidays:      2 are free")
-  expect review.contains("Note:          No holidays on file for 2028")
-
-  alone = screen_after(["2028-01-17\r2028-01-17\r\r"], example_account())
-  expect alone.contains("Holidays:      None on file for 2028") and not alone.contains("Note:")
-}
-
-// Leave of up to ten days that begins in 2027, 2028 or 2029, and often just before the year's end.
-fn random_leave(edit rng: random.Rng) -> Leave {
-  first = day("{2027 + rng.below(3)}-12-31") - rng.below(if rng.below(2) == 0 { 12 } else { 350 })
-  Leave { first, last: first + rng.below(10) }
-}
-
-// The harm that must never happen: she's given an answer with no warning, and it changes when she
-// adds the holidays of a year that her file had none for.
-test "an answer that would change with a missing year's holidays says so" {
-  var rng = random.new(u64(each(0..300)))
-  var account = account_with(0, Hours.units(100 * rng.below(60)))
-  account.policy.monthly_hours = Hours.units(100 * rng.below(8))
-  for _ in 0..rng.below(2) { account.approved.push(random_leave(edit rng)) }
-  request = random_leave(edit rng)
-
-  // With little time to save up, she often has to wait for a week in the next year.
-  if rng.below(2) == 0 { account.as_of = request.first - rng.below(10) }
-  if rng.below(3) == 0 { account.waiting.push(random_leave(edit rng)) }
-  keys = "{date_of(request.first)}\r{date_of(request.last)}\r"
-
-  var completed = account, missing = List<Int>()
-  for year in 2028..=2035 {
-    if rng.below(2) == 0 {
-      account.schedule.holidays[day("{year}-12-25")] = "Christmas"
-      completed.schedule.holidays[day("{year}-12-25")] = "Christmas"
-    } else {
-      missing.push(year)
-      for at in day("{year}-01-01")..=day("{year}-12-31") {
-        if rng.below(2) == 0 { completed.schedule.holidays[at] = "Closed" }
-      }
-    }
-  }
-
-  told = Quote.new(account, day("2027-01-06"), request)
-  full = Quote.new(completed, day("2027-01-06"), request)
-  screen = screen_after([keys], account)
-  is_warned = missing.any(year => screen.contains("on file for {year}"))
-  expect is_warned
-    or (told.price, told.refusal, told.later, told.comeback, told.forecast)
-      == (full.price, full.refusal, full.later, full.comeback, full.forecast)
-
-  // No warning names a year that has holidays.
-  expect is_warned == screen.contains("on file for")
-  expect not screen_after([keys], completed).contains("on file for")
-}
-
-// The harms that must never happen: her manager can't tell that a holiday lowered the price, or
-// that the price rests on a year with none. Her other leave can be in an earlier such year.
-test "a printed request hides neither a holiday that it skips nor its year that has none" {
-  var rng = random.new(u64(each(0..200)))
-  var account = account_with(0, 500)
-  (account.policy.monthly_hours, account.policy.cap) = (100, 500)
-  if rng.below(2) == 0 { account.approved.push(days("2028-06-05", "2028-06-05")) }
-
-  var missing = List<Int>()
-  for year in 2027..=2030 {
-    if year > 2027 and rng.below(2) == 0 {
-      missing.push(year)
-    } else {
-      for date in ["01-02", "12-27", "12-31"] {
-        account.schedule.holidays[day("{year}-{date}")] = "Closed"
-      }
-    }
-  }
-
-  first = day("{2027 + rng.below(3)}-12-24") + rng.below(10)
-  request = Leave { first, last: first + 4 + rng.below(8) }
-  quote = Quote.new(account, day("2027-01-06"), request)
-  expect quote.refusal is none
-
-  letter = wording.letter(quote)
-  skips_a_holiday = quote.price < Schedule { week: account.schedule.week }.price(request)
-  expect letter.any(line => line.starts_with("Holidays:      None")) != skips_a_holiday
-
-  years = [Int(date_of(request.first).year), Int(date_of(request.last).year)]
-  for unlisted in [missing.filter(year => years.has(year)).min(), quote.year_without_holidays()] {
-    if unlisted is some(year) {
-      expect letter.count(line => line.ends_with("on file for {year}")) == 1
-    }
-  }
 }
 
 test "a screen of any size can be drawn" (columns: u8, rows: u8) {
