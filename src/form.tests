@@ -1,10 +1,19 @@
-import ./helpers { account_with, day, days }
+import ./helpers { FakeStore, account_with, day, days }
+import ./screen_driver { down, left, page_down, page_up, right, screen_after, up }
+
+with Store = FakeStore {}
 
 fn new_form(today: Str = "2027-01-06") -> Form { Form.new(account_with(0, 0), day(today)) }
 
 test "it opens on next week" {
   expect new_form(each("2027-01-04", "2027-01-10")).quote.request
     == days("2027-01-11", "2027-01-15")
+}
+
+test "the arrows and page keys move the date that Tab has chosen" {
+  screen = screen_after([page_down, page_down, page_up, down, right, "\t", down, down, up, left])
+  expect screen.contains(" First day Fri 19 Feb 2027")
+    and screen.contains(">Last day  Mon 1 Mar 2027")
 }
 
 test "the first day moves the whole break, and the last day stretches it" {

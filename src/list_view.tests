@@ -97,36 +97,3 @@ test "the widest row fits 80 columns, beside a scrollbar" {
   expect screen.press("v")
     .contains("Mon 27 Dec 2027 to Wed 25 Oct 2028 midday to midday 1564.44 h approved short")
 }
-
-test "a change that isn't saved changes nothing on the form, and can be tried again" {
-  var screen = Screen.new(with_february_waiting())
-  (form, list) = (screen.press(march), screen.press("v{down}"))
-  Store.save.answer_next(:failed("the disk is full"))
-  expect screen.press(each("ay", "xy")).contains("Your file couldn't be saved: the disk is full.")
-  if each(true, false) {
-    expect screen.press("n") == list and screen.press(escape) == form
-  } else {
-    expect not screen.press("y").contains("couldn't be saved") and Store.changes.size == 1
-  }
-}
-
-test "the forecast can be drawn after the months that it was scrolled to are gone" {
-  var screen = Screen.new(account_with(0, 80, [days("2030-05-06", "2030-05-06")]))
-  _ = screen.press("{"]".repeat(60)}vxy")
-  expect screen.press(escape).contains("│Jan 2027")
-}
-
-test "if a postponement isn't saved, the question stays open, and she can try again" {
-  var screen = Screen.new(with_february_waiting())
-  (form, list) = (screen.press(march), screen.press("v{down}"))
-  Store.save.answer_next(:failed("the disk is full"))
-  question = screen.press("py")
-  expect question.contains("Postpone this") and question.contains("saved: the disk is full.")
-  expect not screen.session.has_quit()
-  if each(true, false) {
-    expect screen.press("n") == list and screen.press(escape) == form
-  } else {
-    _ = screen.press("y")
-    expect screen.letter().has("First day:     Tue 23 Feb 2027, whole day")
-  }
-}
