@@ -1,7 +1,10 @@
 // Recording that a waiting request was approved, by a in her list.
+import server/scenarios { becomes_true, read_file }
 import ./account { Account }
 import ./helpers { FakeStore, account_with, days, example_account, with_february_waiting }
-import ./screen_driver { Screen, chosen, down, escape, march }
+import ./main
+import ./process_driver { open_form, press, shows, write_example_with }
+import ./screen_driver { Screen, chosen, down, escape, march, up }
 import ./store { Store }
 
 with Store = FakeStore {}
@@ -31,8 +34,31 @@ test "a on an approved row only says why it does nothing" {
   expect not screen.press(down).contains("approved already")
 }
 
+test "a says nothing of hours that have passed" {
+  var screen = Screen.new(with_february_waiting(), "2027-02-22")
+  question = screen.press("v{up}a")
+  expect question.contains("Was this waiting request approved?") and not question.contains("passed")
+}
+
 test "a short request can be approved, and stays chosen" {
   (long, monday) = (days("2027-01-11", "2027-01-15"), days("2027-01-11", "2027-01-11"))
   var screen = Screen.new(Account { ..account_with(0, 8), waiting: [monday, long] })
   expect chosen(screen.press("v{down}ay")) == ">Mon 11 Jan to Fri 15 Jan 2027 36 h approved short"
+}
+
+test "q does nothing while the question is open, and quits from the list" with scenarios {
+  scenarios.run(main.main, autostart: false, () => {
+    write_example_with([days("2027-02-16", "2027-02-18")])
+    before = read_file("maya.json")
+    form = open_form()
+    press(form, "v{down}a", "Was this waiting request approved?")
+    form.type_text("q")
+    expect not becomes_true(1s, () => form.exit_code() is not none)
+    expect shows(form, "Was this waiting request approved?")
+
+    form.type_text("nq")
+    expect form.wait_for_exit(1s) == 0
+    expect not form.terminal_output().contains("Time off request")
+    expect read_file("maya.json") == before
+  })
 }

@@ -1,5 +1,5 @@
-import ./helpers { FakeStore }
-import ./screen_driver { screen_after }
+import ./helpers { FakeStore, example_account }
+import ./screen_driver { Screen, screen_after }
 import ./store { Store }
 
 with Store = FakeStore {}
@@ -24,4 +24,15 @@ test "the calendar follows the last day of a long break" {
 test "the calendar can show the first and last days that there are" {
   expect screen_after(["0000-01-01\r"]).contains("Sat 1 Jan 0000")
   expect screen_after(["9999-12-27\r"]).contains("31█ ")
+}
+
+test "the calendar is beside the request at 76 columns, and is left out at 75" {
+  columns = each(75, 76)
+  var screen = Screen.new(example_account(), size: (columns, 24))
+  form = screen.draw()
+  expect form.contains("Mo   Tu   We") == (columns == 76)
+  expect form.lines().any(line => line.contains("First day") and line.contains("Mo   Tu"))
+    == (columns == 76)
+  expect form.contains("First day Mon 11 Jan 2027") and form.contains("Last day  Fri 15 Jan 2027")
+  expect form.contains("Cost      36 h") and form.contains("Not covered")
 }

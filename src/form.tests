@@ -1,5 +1,5 @@
-import ./helpers { FakeStore, account_with, day, days }
-import ./screen_driver { down, left, page_down, page_up, right, screen_after, up }
+import ./helpers { FakeStore, account_with, day, days, example_account }
+import ./screen_driver { Screen, down, left, page_down, page_up, right, screen_after, up }
 
 with Store = FakeStore {}
 
@@ -22,6 +22,17 @@ test "the first day moves the whole break, and the last day stretches it" {
   form.switch_end()
   form.move_months(1)
   expect form.quote.request == days("2027-01-18", "2027-02-22")
+}
+
+test "PgDn stops at the end of a shorter month, and goes on from that day" {
+  var screen = Screen.new(example_account())
+  september = screen.press("2027-08-31\r2027-08-31\r\t{page_down}")
+  expect september.contains(">First day Thu 30 Sep 2027")
+  expect september.contains("Last day  Thu 30 Sep 2027")
+
+  october = screen.press(page_down)
+  expect october.contains(">First day Sat 30 Oct 2027")
+  expect october.contains("Last day  Sat 30 Oct 2027") and october.contains("nothing to ask for")
 }
 
 test "the last day stops at the first" {

@@ -1,5 +1,5 @@
 import random
-import ./helpers { FakeStore, with_may_vacation }
+import ./helpers { FakeStore, days, example_account, with_may_vacation }
 import ./screen_driver {
   Screen, backspace, down, escape, left, page_down, pasted, screen_after, shift_tab, up,
 }
@@ -41,6 +41,18 @@ test "a paste does just what typing its digits would" (choices: List<u8>, state:
 test "a date that's half typed can be corrected or dropped" {
   expect screen_after(["202711{backspace}"]).contains("First day 2027-1_-__")
   expect screen_after(["202711", escape]).contains("First day Mon 11 Jan 2027")
+}
+
+test "digits after a date's eighth are ignored, and h drops a date that's half typed" {
+  var screen = Screen.new(example_account())
+  expect screen.press("202708029").contains("First day 2027-08-02 ")
+  expect screen.press("\r").contains("Cost      36 h")
+  expect screen.form.quote.request == days("2027-08-02", "2027-08-06")
+
+  expect screen.press("2027").contains("Last day  2027-__-__")
+  form = screen.press("h")
+  expect form.contains("Last day  Fri 6 Aug 2027") and form.contains("morning only")
+  expect form.contains("Cost      36 h")
 }
 
 test "a date that's refused stays on the screen" {

@@ -116,6 +116,25 @@ test "a request that runs into a year with no holidays still gives those that it
   expect alone.contains("Holidays:      None on file for 2028") and not alone.contains("Note:")
 }
 
+test "an earlier year of her other leave has a Note of its own, before the request's" {
+  var account = Account { ..example_account(), approved: [days("2028-06-05", "2028-06-05")] }
+  account.schedule.holidays[day("2029-12-25")] = "Christmas"
+  var screen = Screen.new(account)
+  form = screen.press("2029-12-24\r2030-01-02\r")
+  expect form.contains("Covered. No holidays on file for 2028")
+  expect form.contains("You'd come back to 58 h")
+
+  _ = screen.press("\r\r")
+  expect screen.letter()[3..] == [
+    "Leave used:    52 h, with 16 h from carryover",
+    "Holidays:      Christmas",
+    "Back at work:  Thu 3 Jan 2030, in the morning",
+    "Balance then:  58 h, as projected on Wed 6 Jan 2027",
+    "Note:          No holidays on file for 2028",
+    "Note:          No holidays on file for 2030",
+  ]
+}
+
 // The harms that must never happen: her manager can't tell that a holiday lowered the price, or
 // that the price rests on a year with none. Her other leave can be in an earlier such year.
 test "a printed request hides neither a holiday that it skips nor its year that has none" {

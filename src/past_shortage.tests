@@ -45,6 +45,14 @@ test "a shortage today hasn't passed" {
   expect screen.contains("next 260 weeks") and screen.contains("No holidays on file for 2028")
 }
 
+test "dates that overlap other leave get no advice, though a shortage has passed" {
+  account = Account { ..short_in_january(), waiting: [days("2027-10-12", "2027-10-12")] }
+  screen = screen_after([october], account, "2027-06-01")
+  expect screen.contains("It overlaps your waiting request, Tue 12 Oct 2027.")
+  expect screen.contains("The same break isn't covered in any of the next 260 weeks.")
+  expect not screen.contains("today's balance")
+}
+
 test "p gives advice for a shortage that has passed" {
   (today, has_passed) = each(("2027-01-11", false), ("2027-01-12", true), ("2027-06-01", true))
   account = Account { ..short_in_january(), waiting: [days("2027-10-12", "2027-10-12")] }

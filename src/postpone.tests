@@ -181,6 +181,18 @@ test "a request can be postponed to today, and no earlier" {
   ]
 }
 
+test "p gives back old hours that have passed, and says nothing of them" {
+  var screen = Screen.new(with_february_waiting(), "2027-02-22")
+  question = screen.press("v{up}p")
+  expect question.contains("Postpone this") and not question.contains("passed")
+
+  _ = screen.press("y")
+  letter = screen.letter()
+  expect letter.has("First day:     Tue 23 Feb 2027, whole day")
+  expect letter.has("Last day:      Thu 25 Feb 2027, whole day")
+  expect letter.has("Balance then:  16 h, as projected on Mon 22 Feb 2027")
+}
+
 test "a request that cost nothing can be postponed to her balance's date, and no earlier" {
   var account = with_february_waiting()
   for closed in day("2027-02-16")..=day("2027-02-18") {

@@ -4,7 +4,7 @@ import ./account { Account }
 import ./change { Change }
 import ./helpers {
   FakeStore, account_with, at_the_cap, day, days, example_account, with_balance,
-  with_february_waiting,
+  with_february_waiting, with_waiting,
 }
 import ./hours { Hours }
 import ./leave { date_of }
@@ -118,6 +118,18 @@ test "x says that hours that have passed are given back, and that a is the key i
   expect screen.press(escape).contains("20 h short") and Store.changes.is_empty()
   _ = screen.press("v{up}xy")
   expect screen.press(escape).contains("Covered") and Store.changes == [:remove(:waiting, 0)]
+}
+
+test "hours that x gives back may since have expired" {
+  var screen = Screen.new(with_waiting([days("2027-02-16", "2027-02-17")]), "2027-04-05")
+  before = screen.press("2027-04-12\r2027-04-12\r")
+  expect before.contains("Covered") and before.contains("You'd come back to 36 h")
+  expect screen.press("v{up}x").contains("16 h have passed. Removing it gives them back.")
+
+  _ = screen.press("y")
+  after = screen.press(escape)
+  expect after.contains("You'd come back to 36 h")
+  expect after.contains("Mar 2027    +10                                       -16      34")
 }
 
 test "today's hours haven't passed" {

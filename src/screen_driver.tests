@@ -63,8 +63,11 @@ pub fn screen_after(
 // Returns the request that's printed once the form has closed.
 pub fn Screen.letter(self) -> List<Text> {
   expect @session.has_quit()
-  :postponed(replaced, replacement) = @form.stage else panic("nothing was postponed")
-  wording.letter(replacement, replaced)
+  match @form.stage {
+    :submitted => wording.letter(@form.quote)
+    :postponed(replaced, replacement) => wording.letter(replacement, replaced)
+    else => panic("nothing is printed")
+  }
 }
 
 fn words_in(line: Str) -> Text { line.replace("│", "").words().list().join(" ") }
