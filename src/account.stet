@@ -15,21 +15,21 @@ pub data Account {
   waiting: List<Leave> = [],  // requests that she has sent, which count as if they were approved
 } where opening.carryover == 0 or not policy.is_past_expiry(date_of(as_of))
 
-// All her vacations, approved or waiting. Only the forecast's columns tell the two kinds apart.
+// Her planned leave: her approved vacations and her waiting requests, which count alike.
 pub spec fn planned(account: Account) -> [Leave] { account.approved + account.waiting }
 
-// The approved ones come first, so they're the first to be named.
-pub fn Account.vacations(self) -> List<Leave> {
+// The approved vacations come first, so they're the first to be named.
+pub fn Account.planned_leave(self) -> List<Leave> {
   claim result == planned(self)
 
   @approved + @waiting
 }
 
-// Returns the first and last day of each vacation, leaving out the days before her balance's date.
+// Returns the first and last day of each planned leave, without the days before her balance's date.
 pub fn Account.spans_to_pay_for(self) -> List<(Day, Day)> {
-  @vacations()
-    .filter(vacation => vacation.last >= @as_of)
-    .map(vacation => (max(vacation.first, @as_of), vacation.last))
+  @planned_leave()
+    .filter(leave => leave.last >= @as_of)
+    .map(leave => (max(leave.first, @as_of), leave.last))
 }
 
 pub fn Account.is_approved(self, day: Day, half: Half) -> Bool {
@@ -37,9 +37,9 @@ pub fn Account.is_approved(self, day: Day, half: Half) -> Bool {
 }
 
 pub fn Account.is_planned(self, day: Day, half: Half) -> Bool {
-  claim result == any vacation in planned(self) { vacation.includes(day, half) }
+  claim result == any leave in planned(self) { leave.includes(day, half) }
 
-  @is_approved(day, half) or @waiting.any(vacation => vacation.includes(day, half))
+  @is_approved(day, half) or @waiting.any(sent => sent.includes(day, half))
 }
 
 pub fn Account.is_at_work(self, day: Day, half: Half) -> Bool {
@@ -50,15 +50,15 @@ fn Account.is_off(self, request: Leave?, day: Day, half: Half) -> Bool {
   @is_planned(day, half) or (request is some(leave) and leave.includes(day, half))
 }
 
-// Returns the leave that a day takes. A half day is paid for once, however many vacations have it.
+// Returns the leave that a day takes. A half day is paid for once, however many leaves have it.
 pub fn Account.hours_off(self, request: Leave?, day: Day) -> DayHours {
   claim result <= @schedule.hours(day, :morning) + @schedule.hours(day, :afternoon)
   claim if request is some(leave) { result >= @schedule.price_on(leave, day) }
-  claim every vacation in planned(self) { result >= @schedule.price_on(vacation, day) }
+  claim every other in planned(self) { result >= @schedule.price_on(other, day) }
 
   // A half day is never charged unless some leave takes it.
   claim every half: Half {
-    if not (any vacation in planned(self) { vacation.includes(day, half) })
+    if not (any other in planned(self) { other.includes(day, half) })
         and not (request is some(leave) and leave.includes(day, half)) {
       result
         <= @schedule.hours(day, :morning)
@@ -67,13 +67,13 @@ pub fn Account.hours_off(self, request: Leave?, day: Day) -> DayHours {
     }
   }
 
-  claim if (every vacation in planned(self) { @schedule.price_on(vacation, day) == 0 }) {
+  claim if (every other in planned(self) { @schedule.price_on(other, day) == 0 }) {
     result == if request is some(leave) { @schedule.price_on(leave, day) } else { 0 }
   }
 
   // Two leaves that meet at midday are both paid for.
   claim if (every half: Half {
-    (any vacation in planned(self) { vacation.includes(day, half) })
+    (any other in planned(self) { other.includes(day, half) })
       or (request is some(leave) and leave.includes(day, half))
   }) {
     result == @schedule.hours(day, :morning) + @schedule.hours(day, :afternoon)
@@ -85,7 +85,7 @@ pub fn Account.hours_off(self, request: Leave?, day: Day) -> DayHours {
   total
 }
 
-// Her balance on the morning of a day, if she takes the request and her planned vacations.
+// Her balance on the morning of a day, if she takes the request and her planned leave.
 pub spec fn balance_on(account: Account, request: Leave?, day: Day) -> Balance {
   decreases max(day - account.as_of, 0)
 
@@ -174,14 +174,14 @@ pub fn Account.project(self, request: Leave?, start: Morning, end: Day) -> Morni
 
 // Returns a day, `from` or later, after which she has no leave planned.
 pub fn Account.end_of_plans(self, request: Leave?, from: Day) -> Day {
-  claim result >= from and every vacation in planned(self) { vacation.last <= result }
+  claim result >= from and every other in planned(self) { other.last <= result }
   claim if request is some(leave) { leave.last <= result }
   claim result == from
     or result == request?.last
-    or any vacation in planned(self) { vacation.last == result }
+    or any other in planned(self) { other.last == result }
 
   var end = max(from, request?.last else from)
-  for vacation in @vacations() { end = max(end, vacation.last) }
+  for other in @planned_leave() { end = max(end, other.last) }
   end
 }
 

@@ -21,8 +21,8 @@ data File {
   schedule: Week,
   policy: PolicyEntry,
   balance: BalanceEntry,
-  approved: List<Vacation>,
-  waiting: List<Vacation> = [],
+  approved: List<LeaveEntry>,
+  waiting: List<LeaveEntry> = [],
   holidays: Map<time.Date, Name>,
 }
 
@@ -39,7 +39,7 @@ data Week {
 data PolicyEntry { monthly_hours: Amount, cap: Amount, carryover_expires: MonthAndDay }
 data BalanceEntry { as_of: time.Date, this_year: Amount, carryover: Amount = 0 }
 
-data Vacation {
+data LeaveEntry {
   first: time.Date,
   last: time.Date,
   starts_at_midday: Bool = false,
@@ -49,7 +49,7 @@ data Vacation {
     "must end after it starts"
 
 File is Json { is_saved = true }
-Vacation is Json
+LeaveEntry is Json
 
 pub data Invalid { message: LogLine }
 
@@ -73,8 +73,8 @@ pub fn parse(contents: [u8]) -> Account {
     policy,
     as_of: file.balance.as_of.day_number(),
     opening: Balance { carryover: file.balance.carryover, current: file.balance.this_year },
-    approved: file.approved.map(vacation => vacation.to_leave()),
-    waiting: file.waiting.map(vacation => vacation.to_leave()),
+    approved: file.approved.map(entry => entry.to_leave()),
+    waiting: file.waiting.map(entry => entry.to_leave()),
   }
 }
 
@@ -92,7 +92,7 @@ fn PolicyEntry.to_policy(self) -> Policy {
   }
 }
 
-fn Vacation.to_leave(self) -> Leave {
+fn LeaveEntry.to_leave(self) -> Leave {
   Leave {
     first: @first.day_number(),
     last: @last.day_number(),
@@ -103,7 +103,7 @@ fn Vacation.to_leave(self) -> Leave {
 
 // Returns the entry for this leave in either of the file's lists.
 fn entry_for(leave: Leave) -> Text {
-  json.encode(Vacation {
+  json.encode(LeaveEntry {
     first: date_of(leave.first),
     last: date_of(leave.last),
     starts_at_midday: leave.starts_at_midday,

@@ -14,7 +14,7 @@ pub data Comeback {
 spec fn is_due_back(account: Account, request: Leave, day: Day, half: Half) -> Bool {
   (day > request.last or (day == request.last and request.ends_at_midday and half is :afternoon))
     and account.schedule.hours(day, half) > 0
-    and every vacation in planned(account) { not vacation.includes(day, half) }
+    and every other in planned(account) { not other.includes(day, half) }
 }
 
 spec fn is_away_before(account: Account, request: Leave, end: Int) -> Bool {

@@ -10,9 +10,9 @@ import ./schedule { takes_hours }
 pub type Refusal =
   | too_early(Day)  // the first day that she can ask for
   | no_working_hours
-  | overlaps(Leave)            // a vacation, which is approved or waiting
+  | overlaps(Leave)            // some planned leave, which is approved or waiting
   | runs_out(Day)              // a day of the request
-  | uncovers(Leave, Day)       // a vacation, and the day on which it would run out
+  | uncovers(Leave, Day)       // some planned leave, and the day on which it would run out
   | already_short(Leave, Day)  // the same, but it runs out even without the request
 
 // Whether to look for a later week. Dates that are past, or that cost nothing, are just a mistake.
@@ -51,15 +51,14 @@ fn has_clash(account: Account, a: Leave, b: Leave) -> Bool {
   false
 }
 
-fn overlapped_vacation(account: Account, request: Leave) -> Leave? {
-  claim (result is none)
-    == every vacation in planned(account) { not clashes(account, request, vacation) }
-  claim if result is some(vacation) {
-    planned(account).has(vacation) and clashes(account, request, vacation)
+fn overlapped_leave(account: Account, request: Leave) -> Leave? {
+  claim (result is none) == every other in planned(account) { not clashes(account, request, other) }
+  claim if result is some(other) {
+    planned(account).has(other) and clashes(account, request, other)
   }
 
-  for vacation in account.vacations() {
-    if has_clash(account, request, vacation) { return vacation }
+  for other in account.planned_leave() {
+    if has_clash(account, request, other) { return other }
   }
 
   none
@@ -69,18 +68,18 @@ fn overlapped_vacation(account: Account, request: Leave) -> Leave? {
 pub spec fn has_valid_dates(account: Account, request: Leave, today: Day) -> Bool {
   request.first >= max(today, account.as_of)
     and takes_hours(account.schedule, request)
-    and every vacation in planned(account) { not clashes(account, request, vacation) }
+    and every other in planned(account) { not clashes(account, request, other) }
 }
 
 pub spec fn is_acceptable(account: Account, request: Leave, today: Day) -> Bool {
   has_valid_dates(account, request, today) and is_covered(account, request)
 }
 
-// Whether this planned vacation takes working hours on `day` that `hours` don't stretch to. The
+// Whether this planned leave takes working hours on `day` that `hours` don't stretch to. The
 // morning is paid for first.
-pub spec fn goes_unpaid(account: Account, vacation: Leave, day: Day, hours: Hours) -> Bool {
-  planned(account).has(vacation) and any half: Half {
-    vacation.includes(day, half)
+pub spec fn goes_unpaid(account: Account, leave: Leave, day: Day, hours: Hours) -> Bool {
+  planned(account).has(leave) and any half: Half {
+    leave.includes(day, half)
       and account.schedule.hours(day, half) > 0
       and hours
         < if half is :morning {
@@ -91,7 +90,7 @@ pub spec fn goes_unpaid(account: Account, vacation: Leave, day: Day, hours: Hour
   }
 }
 
-// `short` is the first day that she can't pay for, and no vacation stays short whatever she asks.
+// `short` is the first day that she can't pay for, and no planned leave is short either way.
 spec fn is_to_blame(account: Account, request: Leave, short: Day) -> Bool {
   short >= account.as_of
     and is_short_on(account, request, short)
@@ -105,20 +104,19 @@ pub spec fn is_true_reason(account: Account, request: Leave, today: Day, reason:
   match reason {
     :too_early(day) => day == earliest and request.first < earliest
     :no_working_hours => request.first >= earliest and not takes_hours(account.schedule, request)
-    :overlaps(vacation) => request.first >= earliest
-      and planned(account).has(vacation)
-      and clashes(account, request, vacation)
+    :overlaps(other) =>
+      request.first >= earliest and planned(account).has(other) and clashes(account, request, other)
     :runs_out(day) => has_valid_dates(account, request, today)
       and is_to_blame(account, request, day)
       and account.schedule.price_on(request, day) > 0
-    :uncovers(vacation, day) => has_valid_dates(account, request, today)
+    :uncovers(other, day) => has_valid_dates(account, request, today)
       and is_to_blame(account, request, day)
       and account.schedule.price_on(request, day) == 0
-      and goes_unpaid(account, vacation, day, balance_on(account, request, day).total())
-    :already_short(vacation, short) => has_valid_dates(account, request, today)
+      and goes_unpaid(account, other, day, balance_on(account, request, day).total())
+    :already_short(other, short) => has_valid_dates(account, request, today)
       and short >= account.as_of
-      and goes_unpaid(account, vacation, short, balance_on(account, none, short).total())
-      and goes_unpaid(account, vacation, short, balance_on(account, request, short).total())
+      and goes_unpaid(account, other, short, balance_on(account, none, short).total())
+      and goes_unpaid(account, other, short, balance_on(account, request, short).total())
       and every day in account.as_of..short { not stays_short_on(account, request, day) }
   }
 }
@@ -141,7 +139,7 @@ pub fn refusal(account: Account, request: Leave, today: Day) -> Refusal? {
   earliest = max(today, account.as_of)
   if request.first < earliest { return :too_early(earliest) }
   if not account.schedule.has_work_in(request) { return :no_working_hours }
-  if overlapped_vacation(account, request) is some(vacation) { return :overlaps(vacation) }
+  if overlapped_leave(account, request) is some(other) { return :overlaps(other) }
 
   short = try account.first_short_day(request, account.first_morning())
   explain_shortage(account, request, short)
@@ -151,15 +149,15 @@ fn explain_shortage(account: Account, request: Leave, short: Morning) -> Refusal
   proved require is_projected(account, request, short) and is_short_on(account, request, short.day)
 
   if account.first_day_short_either_way(request) is some(anyway) {
-    return :already_short(unpaid_vacation(account, anyway), anyway.day)
+    return :already_short(unpaid_leave(account, anyway), anyway.day)
   }
 
   if account.schedule.price_on(request, short.day) > 0 { return :runs_out(short.day) }
-  :uncovers(unpaid_vacation(account, short), short.day)
+  :uncovers(unpaid_leave(account, short), short.day)
 }
 
-// One vacation can end at midday as another begins, so it matters which half she can't pay for.
-fn unpaid_vacation(account: Account, short: Morning) -> Leave {
+// One leave can end at midday as another begins, so it matters which half she can't pay for.
+fn unpaid_leave(account: Account, short: Morning) -> Leave {
   proved require account.hours_off(none, short.day) > short.balance.total()
   claim goes_unpaid(account, result, short.day, short.balance.total())
   claim never panics
@@ -167,16 +165,16 @@ fn unpaid_vacation(account: Account, short: Morning) -> Leave {
   is_morning_short = account.is_planned(short.day, :morning)
     and account.schedule.hours(short.day, :morning) > short.balance.total()
   half: Half = if is_morning_short { :morning } else { :afternoon }
-  account.vacations().first_where(vacation => vacation.includes(short.day, half))
+  account.planned_leave().first_where(leave => leave.includes(short.day, half))
     else panic("a day is only short if some leave takes hours from it")
 }
 
 // The harm that must never happen: with a request that wasn't refused, she comes to a day of an
 // approved vacation, a waiting request or this one, and doesn't have the hours for it.
-pub proof fn no_vacation_is_left_unpaid(account: Account, request: Leave, today: Day, day: Day) {
+pub proof fn no_leave_is_left_unpaid(account: Account, request: Leave, today: Day, day: Day) {
   require refusal(account, request, today) is none, day >= account.as_of
-  claim every vacation in account.approved + account.waiting {
-    account.schedule.price_on(vacation, day) <= balance_on(account, request, day).total()
+  claim every other in account.approved + account.waiting {
+    account.schedule.price_on(other, day) <= balance_on(account, request, day).total()
   }
 
   claim account.schedule.price_on(request, day) <= balance_on(account, request, day).total()
@@ -193,7 +191,7 @@ pub proof fn no_hour_is_promised_twice(
 ) {
   require refusal(account, request, today) is none
   require request.includes(day, half), account.schedule.hours(day, half) > 0
-  claim every vacation in account.approved + account.waiting { not vacation.includes(day, half) }
+  claim every other in account.approved + account.waiting { not other.includes(day, half) }
 }
 
 // Some breaks are never covered, so the search for a later week stops after five years.
@@ -221,7 +219,7 @@ pub fn weeks_to_wait(account: Account, request: Leave, today: Day) -> u16? {
     moved = request.weeks_later(weeks) else continue
     if is_covered_from(account, moved, start)
         and account.schedule.has_work_in(moved)
-        and overlapped_vacation(account, moved) is none {
+        and overlapped_leave(account, moved) is none {
       return weeks
     }
   }

@@ -49,7 +49,7 @@ pub spec fn requested_on(account: Account, request: Leave, day: Day) -> Hours {
 
 // Carryover pays for the request as far as it goes, but a planned morning has it first.
 pub spec fn carryover_share(account: Account, request: Leave, day: Day, carryover: Hours) -> Hours {
-  before: Hours = if planned(account).any(vacation => vacation.includes(day, :morning)) {
+  before: Hours = if planned(account).any(other => other.includes(day, :morning)) {
     account.schedule.hours(day, :morning)
   } else {
     0

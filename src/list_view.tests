@@ -69,7 +69,7 @@ test "her list agrees with the model" (seed: u64) {
 
   // Once it's waiting too, the request often leaves something short.
   account = Account { ..planned, waiting: planned.waiting + [request] }
-  unpaid = live_through(account, none).unpaid_vacation_halves
+  unpaid = live_through(account, none).unpaid_planned_halves
   var expected = List<Booking>()
   for status in Status.all {
     for at, leave in if status is :approved { account.approved } else { account.waiting } {

@@ -22,7 +22,7 @@ pub data Outcome {
   back_in: Int? = none,
   requested_halves: List<Int> = [],  // those that have working hours
   first_short: Int? = none,
-  unpaid_vacation_halves: List<Int> = [],  // even if they came before the request on that day
+  unpaid_planned_halves: List<Int> = [],  // even if they came before the request on that day
 }
 
 pub fn expiry(policy: Policy, year: Int) -> Date {
@@ -37,7 +37,7 @@ pub fn has_half(leave: Leave, half: Int) -> Bool {
 }
 
 pub fn last_planned_day(account: Account) -> Int {
-  (account.approved + account.waiting).map(vacation => vacation.last).max() else 0
+  (account.approved + account.waiting).map(leave => leave.last).max() else 0
 }
 
 // Goes on until her plans are over and she's back at work, and at least to `until`.
@@ -76,10 +76,10 @@ pub fn live_through(account: Account, request: Leave?, until: Int = 0) -> Outcom
       account.schedule.week[(day + 3) % 7]
     }
 
-    var left_for_vacations = grants.sum(grant => grant.hours)
+    var left_for_planned = grants.sum(grant => grant.hours)
     for half, hours in [workday.morning, workday.afternoon] {
       is_approved = account.approved.any(vacation => has_half(vacation, 2 * day + half))
-      is_waiting = account.waiting.any(vacation => has_half(vacation, 2 * day + half))
+      is_waiting = account.waiting.any(sent => has_half(sent, 2 * day + half))
       is_taken = is_approved or is_waiting
       is_requested = request is some(leave) and has_half(leave, 2 * day + half)
       if is_requested { outcome.requested += hours }
@@ -100,8 +100,8 @@ pub fn live_through(account: Account, request: Leave?, until: Int = 0) -> Outcom
       if is_requested and hours > 0 { outcome.requested_halves.push(2 * day + half) }
       if outcome.short > 0 and outcome.first_short is none { outcome.first_short = 2 * day + half }
       if is_taken and hours > 0 {
-        left_for_vacations -= hours
-        if left_for_vacations < 0 { outcome.unpaid_vacation_halves.push(2 * day + half) }
+        left_for_planned -= hours
+        if left_for_planned < 0 { outcome.unpaid_planned_halves.push(2 * day + half) }
       }
 
       if is_requested and day == request?.last { is_break_over = true }
@@ -158,8 +158,8 @@ pub fn is_granted(account: Account, request: Leave) -> Bool {
   outcome.short == 0 and outcome.requested > 0 and not outcome.is_booked_twice
 }
 
-fn vacation_with(account: Account, half: Int) -> Leave {
-  (account.approved + account.waiting).first_where(vacation => has_half(vacation, half))
+fn planned_leave_with(account: Account, half: Int) -> Leave {
+  (account.approved + account.waiting).first_where(leave => has_half(leave, half))
     else panic("it's approved or waiting")
 }
 
@@ -170,17 +170,17 @@ pub fn reason_to_refuse(account: Account, request: Leave, today: Day) -> Refusal
 
   outcome = live_through(account, request)
   if outcome.requested == 0 { return :no_working_hours }
-  for vacation in account.approved + account.waiting {
-    if outcome.requested_halves.any(half => has_half(vacation, half)) { return :overlaps(vacation) }
+  for other in account.approved + account.waiting {
+    if outcome.requested_halves.any(half => has_half(other, half)) { return :overlaps(other) }
   }
 
   short = try outcome.first_short
-  for half in live_through(account, none).unpaid_vacation_halves {
-    if outcome.unpaid_vacation_halves.has(half) {
-      return :already_short(vacation_with(account, half), half / 2)
+  for half in live_through(account, none).unpaid_planned_halves {
+    if outcome.unpaid_planned_halves.has(half) {
+      return :already_short(planned_leave_with(account, half), half / 2)
     }
   }
 
   if outcome.requested_halves.any(half => half / 2 == short / 2) { return :runs_out(short / 2) }
-  :uncovers(vacation_with(account, short), short / 2)
+  :uncovers(planned_leave_with(account, short), short / 2)
 }

@@ -126,7 +126,7 @@ test "the drawn plans often reach each answer, and agree with the model there" {
     counts.increment(answer.cut('(').0)
     if live_through(account, none).short > 0
         and reason is not some(:already_short(_, _) | :overlaps(_) | :no_working_hours) {
-      counts.increment("covers a short vacation")
+      counts.increment("covers short leave")
     }
   }
 
@@ -135,5 +135,5 @@ test "the drawn plans often reach each answer, and agree with the model there" {
     expect counts[answer] >= 25
   }
 
-  expect counts["covers a short vacation"] >= 5
+  expect counts["covers short leave"] >= 5
 }

@@ -110,10 +110,10 @@ const update_balance = "That day has passed. Put today's balance and date in you
 // No later week is offered, so the holidays of later weeks don't matter.
 pub fn not_postponed(quote: Quote, reason: Refusal) -> Text {
   var lines: List<Text> = ["It can't be postponed to {dates(quote.request)}."]
-  if reason is :already_short(vacation, day) {
-    // That vacation may be covered now, if the old dates make room under the cap.
+  if reason is :already_short(other, day) {
+    // That leave may be covered now, if the old dates make room under the cap.
     lines.append([
-      "Your {named(quote.account, vacation)}, wouldn't be covered.",
+      "Your {named(quote.account, other)}, wouldn't be covered.",
       "It would run out on {date(day)}, even if you removed this request.",
     ])
   } else {
@@ -165,21 +165,21 @@ fn good_news(quote: Quote) -> List<Text> {
   }
 
   has_approved = quote.account.approved.any(vacation => vacation.last >= quote.request.first)
-  has_waiting = quote.account.waiting.any(vacation => vacation.last >= quote.request.first)
-  vacations = match (has_approved, has_waiting) {
+  has_waiting = quote.account.waiting.any(sent => sent.last >= quote.request.first)
+  still_covered = match (has_approved, has_waiting) {
     (true, true) => "Approved and waiting leave is still covered. "
     (true, false) => "Your approved vacations are still covered. "
     (false, true) => "Your waiting requests are still covered. "
     (false, false) => ""
   }
 
-  ["It takes {price(quote)}.", balance, "{vacations}Press Enter for the request."]
+  ["It takes {price(quote)}.", balance, "{still_covered}Press Enter for the request."]
 }
 
 // Such as "waiting request, Tue 16 Feb to Thu 18 Feb 2027". Leave that's in both lists is approved.
-fn named(account: Account, vacation: Leave) -> Text {
-  status: Status = if account.approved.has(vacation) { :approved } else { :waiting }
-  "{status.noun}, {dates(vacation)}"
+fn named(account: Account, leave: Leave) -> Text {
+  status: Status = if account.approved.has(leave) { :approved } else { :waiting }
+  "{status.noun}, {dates(leave)}"
 }
 
 fn explanation(account: Account, reason: Refusal, short: Hours) -> List<Text> {
@@ -187,14 +187,14 @@ fn explanation(account: Account, reason: Refusal, short: Hours) -> List<Text> {
   match reason {
     :too_early(day) => ["The earliest day that you can ask for is {date(day)}."]
     :no_working_hours => ["You aren't due to work then, so there's nothing to ask for."]
-    :overlaps(vacation) => ["It overlaps your {named(account, vacation)}."]
+    :overlaps(other) => ["It overlaps your {named(account, other)}."]
     :runs_out(day) => ["You'd run out of leave on {date(day)}.", shortage]
-    :uncovers(vacation, day) => [
-      "Your {named(account, vacation)}, needs the hours.",
+    :uncovers(other, day) => [
+      "Your {named(account, other)}, needs the hours.",
       "It would run out on {date(day)}. {shortage}",
     ]
-    :already_short(vacation, day) => [
-      "Your {named(account, vacation)}, isn't covered.",
+    :already_short(other, day) => [
+      "Your {named(account, other)}, isn't covered.",
       "It runs out on {date(day)} even without this request.",
     ]
   }
