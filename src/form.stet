@@ -188,7 +188,7 @@ fn Form.set_day(edit self, day: Int) -> Bool {
 
   // One day can't both start and end at midday.
   ends_at_midday = request.ends_at_midday and not (first == last and request.starts_at_midday)
-  @ask(Leave { ..request, first: first_day, last: last_day, ends_at_midday })
+  @set_request(Leave { ..request, first: first_day, last: last_day, ends_at_midday })
   true
 }
 
@@ -198,7 +198,7 @@ fn Form.refuse_end_of_calendar(edit self) { @notice = "The calendar has only the
 pub fn Form.toggle_half_day(edit self) {
   request = @quote.request
   is_longer = request.first < request.last
-  @ask(match @editing {
+  @set_request(match @editing {
     :first => Leave {
       ..request,
       starts_at_midday: not request.starts_at_midday,
@@ -215,7 +215,7 @@ pub fn Form.toggle_half_day(edit self) {
 pub fn Form.take_later_week(edit self) {
   claim if (old @quote).later is some(moved) { @quote.request == moved and @quote.refusal is none }
 
-  if @quote.later is some(moved) { @ask(moved) }
+  if @quote.later is some(moved) { @set_request(moved) }
 }
 
 pub fn Form.review(edit self) {
@@ -389,7 +389,7 @@ pub fn Form.confirm(edit self) {
   @top_month = month_before_request(@quote)
 }
 
-fn Form.ask(edit self, request: Leave) {
+fn Form.set_request(edit self, request: Leave) {
   @stage = :choosing
   @quote = Quote.new(@quote.account, @quote.today, request)
   @top_month = month_before_request(@quote)

@@ -58,7 +58,7 @@ fn row(booking: Booking, is_chosen: Bool) {
   marker = if is_chosen { ">" } else { " " }
   text = columns(
     wording.dates(booking.leave),
-    wording.half_days(booking.leave),
+    wording.midday_ends(booking.leave),
     wording.in_hours(booking.price),
     booking.status.name,
   )

@@ -93,9 +93,9 @@ fn request_panel(form: Form) {
   request = form.quote.request
   ui.panel("Request", width: :fill, () => {
     date_field(form, :first, "First day", wording.date(request.first))
-    field("", wording.part_of_day(request, request.first))
+    field("", wording.part_taken_off(request, request.first))
     date_field(form, :last, "Last day", wording.date(request.last))
-    field("", wording.part_of_day(request, request.last))
+    field("", wording.part_taken_off(request, request.last))
     ui.label("")
     field("Cost", wording.in_hours(form.quote.price), Style { bold: true })
     field("Holidays", wording.holidays(form.quote))

@@ -27,14 +27,15 @@ pub fn dates(leave: Leave) -> Text {
   "{first} to {date(leave.last)}"
 }
 
-// `day` is the leave's first or last.
-pub fn part_of_day(leave: Leave, day: Day) -> Str {
+// Says how much of one day she takes off. `day` is the leave's first or last.
+pub fn part_taken_off(leave: Leave, day: Day) -> Str {
   if not leave.includes(day, :morning) { return "afternoon only" }
   if not leave.includes(day, :afternoon) { return "morning only" }
   "whole day"
 }
 
-pub fn half_days(leave: Leave) -> Str {
+// Says which ends of the leave are at midday, and is empty if neither is.
+pub fn midday_ends(leave: Leave) -> Str {
   match (leave.starts_at_midday, leave.ends_at_midday) {
     (true, true) => "midday to midday"
     (true, false) => "from midday"
@@ -43,8 +44,8 @@ pub fn half_days(leave: Leave) -> Str {
   }
 }
 
-fn dates_and_half_days(leave: Leave) -> Text {
-  if half_days(leave).is_empty() { dates(leave) } else { "{dates(leave)}, {half_days(leave)}" }
+fn dates_and_midday_ends(leave: Leave) -> Text {
+  if midday_ends(leave).is_empty() { dates(leave) } else { "{dates(leave)}, {midday_ends(leave)}" }
 }
 
 // The dates have lines of their own, so that they aren't broken in two.
@@ -56,7 +57,7 @@ pub fn question(asked: Question) -> List<Text> {
     (_, :approved) => "Cancel this approved vacation?"
   }
 
-  var lines: List<Text> = [request, dates_and_half_days(asked.row.leave)]
+  var lines: List<Text> = [request, dates_and_midday_ends(asked.row.leave)]
   if asked.paid_for > 0 {
     lines.append([
       "",
@@ -78,7 +79,7 @@ pub fn question(asked: Question) -> List<Text> {
     lines.append([
       "",
       "Because of the cap, this {other.status.noun} would be left short:",
-      dates_and_half_days(other.leave),
+      dates_and_midday_ends(other.leave),
     ])
   }
 
@@ -90,7 +91,7 @@ fn new_dates(quote: Quote) -> List<Text> {
   var lines: List<Text> = [
     "",
     "The new dates take {price(quote)}:",
-    dates_and_half_days(quote.request),
+    dates_and_midday_ends(quote.request),
   ]
   if quote.year_without_holidays() is some(year) { lines.push("{no_holidays(year)}.") }
   lines
@@ -154,13 +155,13 @@ fn comeback_of(quote: Quote) -> Comeback {
 }
 
 // Such as "Wed 31 Mar 2027, in the afternoon".
-fn half_day(start: HalfDay) -> Text { "{date(start.day)}, in the {start.half.name}" }
+fn back_at_work(start: HalfDay) -> Text { "{date(start.day)}, in the {start.half.name}" }
 
 // These are three lines at 80 columns, so that they take no row from the forecast.
 fn good_news(quote: Quote) -> List<Text> {
   back = comeback_of(quote)
   balance = match back.start {
-    some(start) => "You'd come back to {in_hours(back.hours)} on {half_day(start)}."
+    some(start) => "You'd come back to {in_hours(back.hours)} on {back_at_work(start)}."
     none => "The calendar ends before you're back. You'd have {in_hours(back.hours)} at its end."
   }
 
@@ -228,11 +229,11 @@ pub fn letter(quote: Quote, replaced: Leave? = none) -> List<Text> {
 
   request = quote.request
   back = comeback_of(quote)
-  back_at = back.start.map(start => half_day(start)) else "Not before the calendar ends"
+  back_at = back.start.map(start => back_at_work(start)) else "Not before the calendar ends"
   var lines: List<Text> = [
     "Time off request from {quote.account.name}",
-    "First day:     {date(request.first)}, {part_of_day(request, request.first)}",
-    "Last day:      {date(request.last)}, {part_of_day(request, request.last)}",
+    "First day:     {date(request.first)}, {part_taken_off(request, request.first)}",
+    "Last day:      {date(request.last)}, {part_taken_off(request, request.last)}",
     "Leave used:    {price(quote)}",
     "Holidays:      {holidays(quote)}",
     "Back at work:  {back_at}",
@@ -240,7 +241,7 @@ pub fn letter(quote: Quote, replaced: Leave? = none) -> List<Text> {
   ]
 
   if replaced is some(earlier) {
-    lines.insert(1, "Replaces:      {dates_and_half_days(earlier)}")
+    lines.insert(1, "Replaces:      {dates_and_midday_ends(earlier)}")
   }
 
   own_year = request_year_without_holidays(quote)
