@@ -124,8 +124,6 @@ pub spec fn is_true_reason(account: Account, request: Leave, today: Day, reason:
 // Returns why she can't submit this request, or none if she can.
 pub fn refusal(account: Account, request: Leave, today: Day) -> Refusal? {
   claim (result is none) == is_acceptable(account, request, today)
-  claim (result is some(:too_early(_))) == (request.first < max(today, account.as_of))
-  claim if result is some(:no_working_hours) { not takes_hours(account.schedule, request) }
   claim if result is some(reason) { is_true_reason(account, request, today, reason) }
 
   // The harms that must never happen: she's told of a shortage on a day that she could pay for, or

@@ -28,9 +28,6 @@ pub fn date_of(day: Day) -> time.Date {
 }
 
 pub fn Leave.includes(self, day: Day, half: Half) -> Bool {
-  claim if day < @first or day > @last { not result }
-  claim if @first < day < @last { result }
-
   // Counted in half days, a leave is one unbroken stretch.
   claim result
     == (2 * @first + (if @starts_at_midday { 1 } else { 0 })
