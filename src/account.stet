@@ -25,13 +25,6 @@ pub fn Account.planned_leave(self) -> List<Leave> {
   @approved + @waiting
 }
 
-// Returns the first and last day of each planned leave, without the days before her balance's date.
-pub fn Account.spans_to_pay_for(self) -> List<(Day, Day)> {
-  @planned_leave()
-    .filter(leave => leave.last >= @as_of)
-    .map(leave => (max(leave.first, @as_of), leave.last))
-}
-
 pub fn Account.is_approved(self, day: Day, half: Half) -> Bool {
   @approved.any(vacation => vacation.includes(day, half))
 }

@@ -3,12 +3,12 @@ import extra/term_ui as ui
 import extra/tui { Run, Style }
 import ./bookings { Booking }
 import ./form { Form, Listing, Question }
+import ./missing_holidays
 import ./widgets { complaint, dialog_keys, hints, muted }
 import ./wording
 
 pub fn show(listing: Listing, edit form: Form) {
-  account = form.quote.account
-  year = account.schedule.year_without_holidays(account.spans_to_pay_for())
+  year = missing_holidays.in_planned_leave(form.quote.account)
   ui.panel(wording.title("My leave", year), height: :fill, () => {
     if listing.rows.is_empty() { return ui.label(" You have no approved or waiting leave.") }
 

@@ -1,11 +1,9 @@
 // The warnings about a year that has no holidays in her file.
 import random
-import ./account { Account }
 import ./helpers { FakeStore, account_with, day, days, example_account, with_waiting }
 import ./hours { Hours }
-import ./leave { Leave, date_of }
+import ./leave { Leave }
 import ./postpone { refused_postponement }
-import ./quote { Quote }
 import ./schedule { Schedule }
 import ./screen_driver { Screen, page_down, rows, screen_after }
 import ./store { Store }
@@ -164,7 +162,7 @@ test "a printed request hides neither a holiday that it skips nor its year that 
   expect letter.any(line => line.starts_with("Holidays:      None")) != skips_a_holiday
 
   years = [Int(date_of(request.first).year), Int(date_of(request.last).year)]
-  for unlisted in [missing.filter(year => years.has(year)).min(), quote.year_without_holidays()] {
+  for unlisted in [missing.filter(year => years.has(year)).min(), in_answer(quote)] {
     if unlisted is some(year) {
       expect letter.count(line => line.ends_with("on file for {year}")) == 1
     }

@@ -4,6 +4,7 @@ import ./account { Account }
 import ./balance { Balance }
 import ./helpers { FakeStore, day, days, example_account }
 import ./leave { Leave }
+import ./missing_holidays
 import ./model { last_planned_day, live_through, reason_to_refuse }
 import ./postpone { refused_postponement, with_waiting_chosen }
 import ./quote { Quote }
@@ -83,7 +84,7 @@ test "she's told to update her balance just if she was short before today" {
     if is_stuck {
       last_year = Date.from_day_number(max(request.last, last_planned_day(account))).year
       expect not answer.contains("week")
-      expect not (quote.year_without_holidays() is some(year) and year > last_year)
+      expect not (missing_holidays.in_answer(quote) is some(year) and year > last_year)
     }
 
     earlier = Leave { ..request, first: request.first - 7, last: request.last - 7 }

@@ -110,24 +110,3 @@ pub fn Quote.has_past_shortage(self) -> Bool {
 
   @refusal is some(:already_short(_, day)) and day < @today
 }
-
-// Returns the first year whose holidays could change some part of the answer, if her file has none.
-pub fn Quote.year_without_holidays(self) -> Int? {
-  @year_without_holidays_through(@last_day_considered())
-}
-
-// The same, for an answer that rests only on her planned leave and the request's days up to `last`.
-pub fn Quote.year_without_holidays_through(self, last: Day) -> Int? {
-  @account.schedule.year_without_holidays(@account.spans_to_pay_for() + [(@request.first, last)])
-}
-
-// The answer looks past the request, for the day that she's back or for a later week.
-fn Quote.last_day_considered(self) -> Day {
-  if @comeback is some(back) and back.start is some(start) { return start.day }
-  if @later is some(moved) { return moved.last }
-  if @refusal is some(reason) and reason.may_pass_with_time() and not @has_past_shortage() {
-    return min(@request.last + 7 * decision.weeks_searched, last_calendar_day)
-  }
-
-  @request.last
-}

@@ -103,17 +103,3 @@ pub fn Schedule.holidays_in(self, leave: Leave) -> List<Text> {
     none
   })
 }
-
-// Returns the first year that has no holidays on file, among those that these spans of days touch.
-// Each span is its first and last day.
-pub fn Schedule.year_without_holidays(self, spans: [(Day, Day)]) -> Int? {
-  on_file = Set.of(@holidays.map((day, _) => Int(date_of(day).year)))
-  var missing = List<Int>()
-  for (first, last) in spans {
-    var year: Int = date_of(first).year
-    while on_file.has(year) { year += 1 }
-    if year <= date_of(last).year { missing.push(year) }
-  }
-
-  missing.min()
-}

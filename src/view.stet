@@ -5,6 +5,7 @@ import ./calendar
 import ./forecast_table
 import ./form { End, Form }
 import ./list_view
+import ./missing_holidays
 import ./quote { Quote }
 import ./widgets { complaint, dialog_keys, hints, muted }
 import ./wording
@@ -98,7 +99,7 @@ fn request_panel(form: Form) {
     field("", wording.part_taken_off(request, request.last))
     ui.label("")
     field("Cost", wording.in_hours(form.quote.price), Style { bold: true })
-    field("Holidays", wording.holidays(form.quote))
+    field("Holidays", wording.holidays(form.quote).text)
   })
 }
 
@@ -124,7 +125,7 @@ fn answer_panel(quote: Quote) {
     some(_) => ("Not covered", Style { color: :red })
   }
 
-  title = wording.title(verdict, quote.year_without_holidays())
+  title = wording.title(verdict, missing_holidays.in_answer(quote))
 
   // There are always three rows or more, so that what's below doesn't jump as she moves the dates.
   lines = wording.answer(quote)

@@ -6,6 +6,7 @@ import ./decision { Refusal, is_acceptable }
 import ./form { Question }
 import ./hours { Hours }
 import ./leave { Day, Leave, Status, date_of }
+import ./missing_holidays
 import ./quote { Quote }
 
 pub fn number(amount: Hours) -> Text { amount.text().without_trailing_zeros() }
@@ -93,7 +94,7 @@ fn new_dates(quote: Quote) -> List<Text> {
     "The new dates take {price(quote)}:",
     dates_and_midday_ends(quote.request),
   ]
-  if quote.year_without_holidays() is some(year) { lines.push("{no_holidays(year)}.") }
+  if missing_holidays.in_answer(quote) is some(year) { lines.push("{no_holidays(year)}.") }
   lines
 }
 
@@ -122,9 +123,7 @@ pub fn not_postponed(quote: Quote, reason: Refusal) -> Text {
   }
 
   if quote.has_past_shortage() { lines.push(update_balance) }
-  if quote.year_without_holidays_through(quote.request.last) is some(year) {
-    lines.push("{no_holidays(year)}.")
-  }
+  if missing_holidays.in_decision(quote) is some(year) { lines.push("{no_holidays(year)}.") }
 
   lines.join("\n")
 }
@@ -201,10 +200,6 @@ fn explanation(account: Account, reason: Refusal, short: Hours) -> List<Text> {
   }
 }
 
-fn request_year_without_holidays(quote: Quote) -> Int? {
-  quote.account.schedule.year_without_holidays([(quote.request.first, quote.request.last)])
-}
-
 fn no_holidays(year: Int) -> Text { "No holidays on file for {year}" }
 
 // A panel's title has the warning, so that it takes no row.
@@ -212,14 +207,21 @@ pub fn title(words: Str, year_without_holidays: Int?) -> Text {
   if year_without_holidays is some(year) { "{words}. {no_holidays(year)}" } else { words }
 }
 
-// Says which holidays the break skips. Her file may not list every year's yet, and then the price
-// may be too high.
-pub fn holidays(quote: Quote) -> Text {
+pub data HolidaysLine {
+  text: Text,
+  missing_year: Int? = none,  // the year without holidays that the text names
+}
+
+// Says which holidays the break skips, or else whether her file has none for its year.
+pub fn holidays(quote: Quote) -> HolidaysLine {
   names = quote.account.schedule.holidays_in(quote.request)
   match names {
-    [] => request_year_without_holidays(quote).map(year => "None on file for {year}") else "None"
-    [name] => name
-    else => "{names.size} are free"
+    [] => match missing_holidays.in_request(quote) {
+      some(year) => HolidaysLine { text: "None on file for {year}", missing_year: year }
+      none => HolidaysLine { text: "None" }
+    }
+    [name] => HolidaysLine { text: name }
+    else => HolidaysLine { text: "{names.size} are free" }
   }
 }
 
@@ -230,12 +232,13 @@ pub fn letter(quote: Quote, replaced: Leave? = none) -> List<Text> {
   request = quote.request
   back = comeback_of(quote)
   back_at = back.start.map(start => back_at_work(start)) else "Not before the calendar ends"
+  holidays_line = holidays(quote)
   var lines: List<Text> = [
     "Time off request from {quote.account.name}",
     "First day:     {date(request.first)}, {part_taken_off(request, request.first)}",
     "Last day:      {date(request.last)}, {part_taken_off(request, request.last)}",
     "Leave used:    {price(quote)}",
-    "Holidays:      {holidays(quote)}",
+    "Holidays:      {holidays_line.text}",
     "Back at work:  {back_at}",
     "Balance then:  {in_hours(back.hours)}, as projected on {date(quote.today)}",
   ]
@@ -244,15 +247,19 @@ pub fn letter(quote: Quote, replaced: Leave? = none) -> List<Text> {
     lines.insert(1, "Replaces:      {dates_and_midday_ends(earlier)}")
   }
 
-  own_year = request_year_without_holidays(quote)
-  if quote.year_without_holidays() is some(year) and year != own_year {
-    lines.push("Note:          {no_holidays(year)}")
-  }
-
-  // The line for holidays only names the request's own year if it has no holiday to give.
-  if own_year is some(year) and not quote.account.schedule.holidays_in(request).is_empty() {
+  for year in years_to_note(quote, holidays_line) {
     lines.push("Note:          {no_holidays(year)}")
   }
 
   lines
+}
+
+// A letter names the answer's year without holidays and the request's own, each just once.
+fn years_to_note(quote: Quote, holidays_line: HolidaysLine) -> List<Int> {
+  var years = List<Int>()
+  for missing in [missing_holidays.in_answer(quote), missing_holidays.in_request(quote)] {
+    if missing is some(year) and year != holidays_line.missing_year { years.push_unique(year) }
+  }
+
+  years
 }
