@@ -1,12 +1,11 @@
 // The state of the form, and what she can do to it. This module knows nothing about the screen.
 import time
 import ./account { Account }
-import ./bookings { Booking, is_true_booking, is_true_list }
+import ./bookings { Booking, is_true_list }
 import ./change { Change, is_made }
-import ./hours { Hours }
 import ./leave { Day, Leave, date_of }
+import ./question { Obstacle, Question, is_fair, is_partly_paid_for }
 import ./quote { Quote }
-import ./schedule { price_before }
 import ./store { Store }
 import ./wording
 
@@ -21,55 +20,6 @@ pub type Stage =
 
 // Her list of leave, while it's open. `chosen` is 0 if the list is empty.
 pub data Listing { rows: List<Booking>, chosen: Size, question: Question? = none }
-
-// What she's asked before the chosen row is approved, removed or postponed.
-pub data Question {
-  row: Booking,
-  change: Change,
-  left_short: Booking? = none,
-  paid_for: Hours = 0,         // the hours before her balance's date, if she removes the row
-  passed: Hours = 0,           // its other hours before today, which removing it gives back
-  replacement: Quote? = none,  // the request that's printed if she postpones the row
-}
-
-// Her balance has paid for the working hours before its date, and no change gives those back.
-spec fn is_partly_paid_for(account: Account, leave: Leave) -> Bool {
-  any day in leave.first..account.as_of { account.schedule.price_on(leave, day) > 0 }
-}
-
-// Each of the row's working hours before her balance's date or today is counted, just once.
-spec fn has_past_hours(question: Question, account: Account, today: Day) -> Bool {
-  leave = question.row.leave
-  end = leave.last + 1
-  question.paid_for.units == price_before(account.schedule, leave, min(account.as_of, end))
-    and question.paid_for.units + question.passed.units
-      == price_before(account.schedule, leave, min(max(account.as_of, today), end))
-}
-
-// The change is to the row that the question names, and never cancels a vacation that has begun.
-// New dates are a request that's accepted, along with all her other leave, and only replace dates
-// that her balance hasn't paid for.
-spec fn is_fair(question: Question, account: Account, today: Day) -> Bool {
-  row = question.row
-  is_true_booking(account, row)
-    and (question.replacement is none or question.change is :postpone(_, _))
-    and match question.change {
-      :submit(_) => false
-      :approve(at) => row.status is :waiting and at == row.at
-      :postpone(at, moved) => row.status is :waiting
-        and at == row.at
-        and not is_partly_paid_for(account, row.leave)
-        and question.replacement is some(replacement)
-        and is_made(:remove(:waiting, at), account, replacement.account)
-        and replacement.today == today
-        and replacement.request == moved
-        and replacement.refusal is none
-      :remove(status, at) => status == row.status
-        and at == row.at
-        and (status is :waiting or row.leave.first >= max(today, account.as_of))
-        and has_past_hours(question, account, today)
-    }
-}
 
 const date_digits = 8
 
@@ -192,7 +142,7 @@ fn Form.set_day(edit self, day: Int) -> Bool {
   true
 }
 
-fn Form.refuse_end_of_calendar(edit self) { @notice = "The calendar has only the years 0 to 9999." }
+fn Form.refuse_end_of_calendar(edit self) { @notice = wording.end_of_calendar }
 
 // On a break of one day, choosing one half gives up the other.
 pub fn Form.toggle_half_day(edit self) {
@@ -277,51 +227,20 @@ fn Form.chosen_row(self) -> Booking? {
 
 pub fn Form.ask_to_approve(edit self) {
   row = @chosen_row() else return
-  match row.status {
-    :approved => @notice = "This vacation is approved already."
-    :waiting => @set_question(Question { row, change: :approve(row.at) })
-  }
+  @set_question(Question.to_approve(row)) catch e { @explain(e) }
 }
 
 pub fn Form.ask_to_remove(edit self) {
   row = @chosen_row() else return
-  if row.status is :approved and row.leave.first < @quote.today {
-    @notice = "This vacation began before today, so it can't be cancelled."
-  } else if row.status is :approved and row.leave.first < @quote.account.as_of {
-    @notice = "This vacation starts before your balance's date, so it can't be cancelled."
-  } else {
-    account = @quote.account
-    change = Change.remove(row.status, row.at)
-    left_short = bookings.first_left_short(account, change.made_to(account))
-    paid_for = account.schedule.price_until(row.leave, account.as_of)
-    passed = account.schedule.price_until(row.leave, max(account.as_of, @quote.today)) - paid_for
-    @set_question(Question { row, change, left_short, paid_for, passed })
-  }
+  @set_question(Question.to_remove(row, @quote.account, @quote.today)) catch e { @explain(e) }
 }
 
-// The new dates are a request like any other, made as if she had first removed the old ones.
 pub fn Form.ask_to_postpone(edit self) {
   row = @chosen_row() else return
-  if row.status is :approved {
-    @notice = "Only a waiting request can be postponed."
-    return
-  }
-
-  paid_for = @quote.account.schedule.price_until(row.leave, @quote.account.as_of)
-  if paid_for > 0 {
-    @notice = wording.paid_for_already(paid_for)
-    return
-  }
-
-  moved = row.leave.weeks_later(1) else return @refuse_end_of_calendar()
-  without_row = Change.remove(:waiting, row.at).made_to(@quote.account)
-  replacement = Quote.new(without_row, @quote.today, moved)
-  if replacement.refusal is some(reason) {
-    @notice = wording.not_postponed(replacement, reason)
-  } else {
-    @set_question(Question { row, change: :postpone(row.at, moved), replacement })
-  }
+  @set_question(Question.to_postpone(row, @quote.account, @quote.today)) catch e { @explain(e) }
 }
+
+fn Form.explain(edit self, obstacle: Obstacle) { @notice = wording.why_not(obstacle) }
 
 pub fn Form.decline(edit self) { @set_question(none) }
 
@@ -336,7 +255,7 @@ fn Form.set_question(edit self, question: Question?) {
 pub fn Form.confirm(edit self) {
   claim before Store.save(change, after) {
     (old @stage) is :listing(listing)
-      and listing.question?.change == change
+      and listing.question?.change() == change
       and is_made(change, old @quote.account, after)
   }
 
@@ -364,20 +283,20 @@ pub fn Form.confirm(edit self) {
   claim if @stage is :postponed(replaced, replacement) and (old @stage) is :listing(listing) {
     listing.question is some(asked)
       and replaced == asked.row.leave
-      and asked.replacement is some(offered)
+      and asked.action is :postpone(offered)
       and identical(replacement, offered)
   }
 
   :listing(Listing { chosen: was_chosen, question: some(question), .. }) = copy @stage else return
-  account = @save(question.change) else return
-  if question.replacement is some(replacement) {
+  account = @save(question.change()) else return
+  if question.action is :postpone(replacement) {
     @stage = :postponed(question.row.leave, replacement)
     return
   }
 
   // An approved request stays chosen, though it can move among rows that start when it does.
   rows = bookings.all(account)
-  chosen = if question.change is :approve(_) {
+  chosen = if question.action is :approve {
     rows.find_where(row => row.status is :approved and row.at == account.approved.size - 1)
       else panic("it has just become the last approved vacation")
   } else {

@@ -2,8 +2,9 @@
 import extra/term_ui as ui
 import extra/tui { Run, Style }
 import ./bookings { Booking }
-import ./form { Form, Listing, Question }
+import ./form { Form, Listing }
 import ./missing_holidays
+import ./question { Question }
 import ./widgets { complaint, dialog_keys, hints, muted }
 import ./wording
 
@@ -43,7 +44,7 @@ pub fn show(listing: Listing, edit form: Form) {
 
 fn question_dialog(question: Question, edit form: Form) {
   ui.dialog("question", "Change your file", width: :fixed(70), () => {
-    ui.column(padding: (1, 1), () => for line in wording.question(question) { ui.text(line) })
+    ui.column(padding: (1, 1), () => for line in wording.question_lines(question) { ui.text(line) })
     dialog_keys(form.notice, [("y", "yes"), ("n/Esc", "no")])
     if ui.is_pressed(:char('y')) {
       form.confirm()

@@ -3,10 +3,10 @@ import zone
 import ./account { Account }
 import ./comeback { Comeback, HalfDay }
 import ./decision { Refusal, is_acceptable }
-import ./form { Question }
 import ./hours { Hours }
 import ./leave { Day, Leave, Status, date_of }
 import ./missing_holidays
+import ./question { Obstacle, Question, Warnings }
 import ./quote { Quote }
 
 pub fn number(amount: Hours) -> Text { amount.text().without_trailing_zeros() }
@@ -50,33 +50,38 @@ fn dates_and_midday_ends(leave: Leave) -> Text {
 }
 
 // The dates have lines of their own, so that they aren't broken in two.
-pub fn question(asked: Question) -> List<Text> {
-  request = match (asked.change, asked.row.status) {
-    (:approve(_), _) => "Was this waiting request approved?"
-    (:postpone(_, _), _) => "Postpone this waiting request by a week?"
-    (_, :waiting) => "Remove this waiting request?"
-    (_, :approved) => "Cancel this approved vacation?"
+pub fn question_lines(asked: Question) -> List<Text> {
+  row_dates = dates_and_midday_ends(asked.row.leave)
+  match asked.action {
+    :approve => ["Was this waiting request approved?", row_dates]
+    :remove(warnings) if asked.row.status is :approved =>
+      ["Cancel this approved vacation?", row_dates] + warning_lines(warnings)
+    :remove(warnings) => ["Remove this waiting request?", row_dates] + warning_lines(warnings)
+    :postpone(replacement) =>
+      ["Postpone this waiting request by a week?", row_dates] + new_dates(replacement)
   }
+}
 
-  var lines: List<Text> = [request, dates_and_midday_ends(asked.row.leave)]
-  if asked.paid_for > 0 {
+fn warning_lines(warnings: Warnings) -> List<Text> {
+  var lines = List<Text>()
+  if warnings.paid_for > 0 {
     lines.append([
       "",
-      "{in_hours(asked.paid_for)} are before your balance's date.",
+      "{in_hours(warnings.paid_for)} are before your balance's date.",
       "They're taken as paid for. Removing it doesn't give them back.",
     ])
   }
 
-  if asked.passed > 0 {
-    another = if asked.paid_for > 0 { "Another " } else { "" }
+  if warnings.passed > 0 {
+    another = if warnings.paid_for > 0 { "Another " } else { "" }
     lines.append([
       "",
-      "{another}{in_hours(asked.passed)} have passed. Removing it gives them back.",
+      "{another}{in_hours(warnings.passed)} have passed. Removing it gives them back.",
       "If you went, answer n and press a.",
     ])
   }
 
-  if asked.left_short is some(other) {
+  if warnings.left_short is some(other) {
     lines.append([
       "",
       "Because of the cap, this {other.status.noun} would be left short:",
@@ -84,7 +89,6 @@ pub fn question(asked: Question) -> List<Text> {
     ])
   }
 
-  if asked.replacement is some(quote) { lines.append(new_dates(quote)) }
   lines
 }
 
@@ -98,7 +102,23 @@ fn new_dates(quote: Quote) -> List<Text> {
   lines
 }
 
-pub fn paid_for_already(hours: Hours) -> Text {
+pub const end_of_calendar = "The calendar has only the years 0 to 9999."
+
+// Says why a row of her list can't be approved, removed or postponed.
+pub fn why_not(obstacle: Obstacle) -> Text {
+  match obstacle {
+    :approved_already => "This vacation is approved already."
+    :began_before_today => "This vacation began before today, so it can't be cancelled."
+    :starts_before_balance =>
+      "This vacation starts before your balance's date, so it can't be cancelled."
+    :not_waiting => "Only a waiting request can be postponed."
+    :partly_paid_for(hours) => paid_for_already(hours)
+    :end_of_calendar => end_of_calendar
+    :new_dates_refused(quote, reason) => not_postponed(quote, reason)
+  }
+}
+
+fn paid_for_already(hours: Hours) -> Text {
   """
     It can't be postponed, because {in_hours(hours)} are before your balance's date.
     They're taken as paid for.
@@ -110,7 +130,7 @@ pub fn paid_for_already(hours: Hours) -> Text {
 const update_balance = "That day has passed. Put today's balance and date in your file."
 
 // No later week is offered, so the holidays of later weeks don't matter.
-pub fn not_postponed(quote: Quote, reason: Refusal) -> Text {
+fn not_postponed(quote: Quote, reason: Refusal) -> Text {
   var lines: List<Text> = ["It can't be postponed to {dates(quote.request)}."]
   if reason is :already_short(other, day) {
     // That leave may be covered now, if the old dates make room under the cap.
