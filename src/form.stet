@@ -4,6 +4,7 @@ import ./account { Account }
 import ./bookings { Booking, is_true_list }
 import ./change { Change, is_made }
 import ./leave { Day, Leave, date_of }
+import ./listing { Listing }
 import ./question { Obstacle, Question, is_fair, is_partly_paid_for }
 import ./quote { Quote }
 import ./store { Store }
@@ -17,9 +18,6 @@ pub type Stage =
   | submitted
   | listing(Listing)
   | postponed(replaced: Leave, replacement: Quote)
-
-// Her list of leave, while it's open. `chosen` is 0 if the list is empty.
-pub data Listing { rows: List<Booking>, chosen: Size, question: Question? = none }
 
 const date_digits = 8
 
@@ -209,11 +207,8 @@ fn Form.save(edit self, change: Change) -> Account? {
   none
 }
 
-// It opens on the first row that isn't over yet, or else on the last.
 pub fn Form.open_list(edit self) {
-  rows = bookings.all(@quote.account)
-  chosen = rows.find_where(row => row.leave.last >= @quote.today) else max(rows.size - 1, 0)
-  (@stage, @notice) = (:listing(Listing { rows, chosen }), "")
+  (@stage, @notice) = (:listing(Listing.new(@quote.account, @quote.today)), "")
 }
 
 pub fn Form.choose_row(edit self, row: Size) {
@@ -287,23 +282,15 @@ pub fn Form.confirm(edit self) {
       and identical(replacement, offered)
   }
 
-  :listing(Listing { chosen: was_chosen, question: some(question), .. }) = copy @stage else return
-  account = @save(question.change()) else return
+  :listing(Listing { chosen, question: some(question), .. }) = copy @stage else return
+  change = question.change()
+  account = @save(change) else return
   if question.action is :postpone(replacement) {
     @stage = :postponed(question.row.leave, replacement)
     return
   }
 
-  // An approved request stays chosen, though it can move among rows that start when it does.
-  rows = bookings.all(account)
-  chosen = if question.action is :approve {
-    rows.find_where(row => row.status is :approved and row.at == account.approved.size - 1)
-      else panic("it has just become the last approved vacation")
-  } else {
-    min(was_chosen, max(rows.size - 1, 0))
-  }
-
-  @stage = :listing(Listing { rows, chosen })
+  @stage = :listing(Listing.after(change, account, chosen))
   @quote = Quote.new(account, @quote.today, @quote.request)
   @top_month = month_before_request(@quote)
 }

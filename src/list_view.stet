@@ -2,7 +2,8 @@
 import extra/term_ui as ui
 import extra/tui { Run, Style }
 import ./bookings { Booking }
-import ./form { Form, Listing }
+import ./form { Form }
+import ./listing { Listing }
 import ./missing_holidays
 import ./question { Question }
 import ./widgets { complaint, dialog_keys, hints, muted }
